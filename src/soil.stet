@@ -1,0 +1,123 @@
+// The water in one plot's soil, as a stack of buckets that each overflow into the next.
+import ./units { Fraction, Water, fraction_of }
+
+// The air dries only the top of the soil. It dries it at the full rate until this much of the water
+// that can evaporate is gone (FAO-56, chapter 7).
+const surface_depth_mm = 100
+const easily_evaporated: Fraction = 0.4
+
+pub type Centimetres = Decimal(1) where 0 < it <= 10_000
+
+// Water as a percentage of the soil's volume.
+pub type Percent = Decimal(2) where 0 <= it <= 100
+
+pub data Layer {
+  thickness_cm: Centimetres,
+  field_capacity_pct: Percent,
+  wilting_point_pct: Percent,
+  moisture_pct: Percent,  // on the first morning
+} where wilting_point_pct < field_capacity_pct, "the wilting point must be below field capacity"
+
+// Where water goes when it leaves the soil upward.
+type Sink = air | roots
+
+// A part of a layer, cut so that each sink reaches all of it or none of it.
+type Slice { water: Water, capacity: Water, wilting: Water, is_surface: Bool, is_rooted: Bool }
+
+// Returns how much of `held` the sink could take. Roots stop at the wilting point, and the air at
+// half of it.
+fn Slice.within_reach(self, sink: Sink, held: Water) -> Water {
+  match sink {
+    :air => if @is_surface { max(held - @wilting / 2, 0) } else { 0 }
+    :roots => if @is_rooted { max(held - @wilting, 0) } else { 0 }
+  }
+}
+
+pub type Soil { slices: List<Slice> }
+
+fn water_in(thickness_mm: Size, moisture: Percent) -> Water { thickness_mm * moisture.units / 10 }
+
+// The layers are listed from the top down.
+pub fn Soil.new(layers: [Layer], root_depth: Centimetres) -> Soil {
+  root_depth_mm = root_depth.units
+  cuts = [min(surface_depth_mm, root_depth_mm), max(surface_depth_mm, root_depth_mm)]
+  var slices = List<Slice>(), top = 0
+  for layer in layers {
+    layer_bottom = top + layer.thickness_cm.units
+    while top < layer_bottom {
+      bottom = cuts.first_where(cut => top < cut < layer_bottom) else layer_bottom
+      slices.push(Slice {
+        water: water_in(bottom - top, layer.moisture_pct),
+        capacity: water_in(bottom - top, layer.field_capacity_pct),
+        wilting: water_in(bottom - top, layer.wilting_point_pct),
+        is_surface: bottom <= surface_depth_mm,
+        is_rooted: bottom <= root_depth_mm,
+      })
+
+      top = bottom
+    }
+  }
+
+  Soil { slices }
+}
+
+pub fn Soil.stored(self) -> Water { @slices.sum(slice => slice.water) }
+
+// The same total for claims, where it can't overflow.
+pub spec fn Soil.total(self) -> Int { @slices.sum(slice => slice.water) }
+
+// Pours water on the top, and returns what drains from the bottom.
+pub fn Soil.soak(edit self, inflow: Water) -> Water {
+  claim @total() == (old self).total() + inflow - result
+
+  var passing = inflow
+  for edit slice in @slices {
+    held = slice.water + passing
+    slice.water = min(held, slice.capacity)
+    passing = held - slice.water
+  }
+
+  passing
+}
+
+// Returns how much of `demand` evaporates.
+pub fn Soil.evaporate(edit self, demand: Water) -> Water {
+  claim @total() == (old self).total() - result
+
+  @draw(:air, demand, easily_evaporated)
+}
+
+// Returns how much of `demand` the roots get. They get all of it until the `easy` part of the water
+// that they can reach is gone.
+pub fn Soil.drink(edit self, demand: Water, easy: Fraction) -> Water {
+  claim @total() == (old self).total() - result
+  claim result <= demand
+
+  @draw(:roots, demand, easy)
+}
+
+fn Soil.draw(edit self, sink: Sink, demand: Water, easy: Fraction) -> Water {
+  claim @total() == (old self).total() - result
+  claim result <= demand
+
+  var available = @slices.sum(slice => slice.within_reach(sink, slice.water))
+  when_full = @slices.sum(slice => slice.within_reach(sink, slice.capacity))
+  threshold = when_full - fraction_of(when_full, easy)
+  wanted = if available >= threshold { demand } else { demand * available / threshold }
+
+  // Each slice gives in proportion to what it has, and the rounding falls to those below it.
+  var taken = 0
+  for at, edit slice in @slices {
+    invariant taken <= wanted
+    invariant available == (old @slices)[at..].sum(below => below.within_reach(sink, below.water))
+
+    here = slice.within_reach(sink, slice.water)
+    if here == 0 { continue }
+    share = min((wanted - taken) * here / available, here)
+    slice.water -= share
+    taken += share
+    available -= here
+  }
+
+  taken
+}
