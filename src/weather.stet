@@ -1,0 +1,49 @@
+// Reads the season's weather from CSV.
+import csv
+import time
+import ./units { Water }
+
+pub data Weather {
+  date: time.Date,
+  rain: Water,
+  et0: Water,  // reference evapotranspiration, which is how much a watered lawn would use
+}
+
+// Both limits are beyond any record. They catch the 9999 or -99 that stations write for no reading.
+type RainMm = F64 where 0.0 <= it <= 2000.0, "must be 0 to 2000"
+type Et0Mm = F64 where 0.0 <= it <= 50.0, "must be 0 to 50"
+
+data Row { date: time.Date, rain_mm: RainMm, et0_mm: Et0Mm }
+Row is csv.Csv
+
+pub type WeatherError = no_days | not_next_day(line: Int, date: time.Date, previous: time.Date)
+
+WeatherError is Shown {
+  fn text(self) -> LogLine {
+    match self {
+      :no_days => "it lists no days"
+      :not_next_day(line, date, previous) => "line {line}: {date} isn't the day after {previous}"
+    }
+  }
+}
+
+fn to_water(mm: F64) -> Water {
+  (mm * 1000.0).round().to_int() else panic("Row limits its numbers")
+}
+
+// Returns at least one day, and the days follow each other with no gap.
+pub fn parse(text: Str) -> List<Weather> {
+  var reader = csv.named_reader(text, ','), days = List<Weather>()
+  reader.rename_columns(name => name.trim().lower_ascii())
+  while reader.next() {
+    row = reader.decode<Row>(csv.RecordOptions { trim_cells: true })
+    if days.last() is some(previous) and time.days_between(previous.date, row.date) != 1 {
+      fail WeatherError.not_next_day(reader.line, row.date, previous.date)
+    }
+
+    days.push(Weather { date: row.date, rain: to_water(row.rain_mm), et0: to_water(row.et0_mm) })
+  }
+
+  if days.is_empty() { fail WeatherError.no_days }
+  days
+}

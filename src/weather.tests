@@ -1,0 +1,27 @@
+fn refusal(rows: Str) -> Text {
+  _ = parse("date,rain_mm,et0_mm\n{rows}") catch e { return "{e}" }
+  "accepted"
+}
+
+test "reads a spreadsheet's export, to the nearest micrometre" {
+  days =
+    parse("\u{feff}ET0_mm, Date,rain_mm,wind\r\n4.56789, 2028-02-29,0,3\r\n5,2028-03-01,1.1,\r\n")
+  expect days.map(day => "{day.date} {day.rain} {day.et0}")
+    == ["2028-02-29 0 4568", "2028-03-01 1100 5000"]
+}
+
+test "refuses days that are missing, repeated or out of order" {
+  expect refusal("") == "it lists no days"
+  next = each("2027-05-04", "2027-05-02", "2027-05-01")
+  expect refusal("2027-05-02,0,5\n{next},0,5") == "line 3: {next} isn't the day after 2027-05-02"
+}
+
+test "refuses a reading that can't be real" {
+  reading = each("-99", "9999", "", "NaN", "inf", "dry")
+  expect refusal("2027-05-02,{reading},5").contains("rain_mm")
+  expect refusal("2027-05-02,0,{reading}").contains("et0_mm")
+}
+
+test "refuses a file that lacks a column" {
+  expect parse("date,rain_mm\n2027-05-02,0") fails csv.RecordError { column: "et0_mm", .. }
+}
