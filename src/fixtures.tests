@@ -1,0 +1,27 @@
+// A grove that is small enough to work out by hand. Its one plot's roots can reach 100 mm of water,
+// which lasts ten days at the 10 mm a day of `dry_weather`. A turn gives it 30 mm.
+pub const small_grove = """
+  \{
+    "water": \{"ration": 2, "turn_m3": 300, "days": ["2027-05-05", "2027-05-15", "2027-05-25"]},
+    "crop": \{
+      "flowering": \{"from": "2027-05-01", "to": "2027-05-10", "sensitivity": 0.6},
+      "pit_hardening": \{"from": "2027-05-11", "to": "2027-05-20", "sensitivity": 0.2},
+      "oil_formation": \{"from": "2027-05-21", "to": "2027-05-30", "sensitivity": 0.5},
+      "depletion_fraction": 1
+    },
+    "plots": [\{
+      "name": "Aïn", "hectares": 1, "oil_litres": 1000, "root_depth_cm": 50,
+      "crop_coefficient": 1, "evaporation_coefficient": 0,
+      "layers": [
+        \{"thickness_cm": 50, "field_capacity_pct": 30, "wilting_point_pct": 10, "moisture_pct": 30}
+      ]
+    }]
+  }
+  """
+
+// Thirty days without rain.
+pub fn dry_weather() -> Text {
+  var text = "date,rain_mm,et0_mm\n"
+  for day in 1..=30 { text.add("2027-05-{day.zero_pad(2)},0,10\n") }
+  text
+}

@@ -1,0 +1,82 @@
+// The grove file: the plots, the crop and the water that they share.
+import json { Json }
+import time
+import unicode
+import ./soil { Centimetres, Layer }
+import ./units { Fraction }
+
+pub data Grove { water: Supply, crop: Crop, plots: Plots }
+pub Grove is Json
+
+pub data Supply {
+  ration: Count,  // turns for the whole season
+  turn_m3: CubicMetres,
+  days: WaterDays,
+  turns_per_day: Count? = none,
+}
+
+pub type Count = Int where it >= 0, "can't be negative"
+pub type WaterDays = List<time.Date> where Set.of(it).size == it.size, "lists a day twice"
+
+pub table Stage | title: Str {
+  flowering     | "Flowering"
+  pit_hardening | "Pit hardening"
+  oil_formation | "Oil formation"
+}
+
+pub data Crop {
+  flowering: Period,
+  pit_hardening: Period,
+  oil_formation: Period,
+
+  // The part of the roots' water that they can use up before the trees are stressed. The default is
+  // FAO-56's for olives.
+  depletion_fraction: Fraction = 0.65,
+}
+  where flowering.to < pit_hardening.from and pit_hardening.to < oil_formation.from,
+    "flowering, pit_hardening and oil_formation must follow each other without overlapping"
+
+// Both dates are included.
+pub data Period {
+  from: time.Date,
+  to: time.Date,
+  sensitivity: Fraction,  // the part of the oil that is lost if the trees get no water at all
+} where from <= to, "ends before it begins"
+
+pub fn Crop.period(self, stage: Stage) -> Period {
+  match stage {
+    :flowering => @flowering
+    :pit_hardening => @pit_hardening
+    :oil_formation => @oil_formation
+  }
+}
+
+pub data Plot {
+  name: Name,
+  hectares: Hectares,
+  oil_litres: Litres,  // the whole plot's yield if it is never thirsty
+  root_depth_cm: Centimetres,
+  layers: List<Layer>,  // from the top down
+
+  // What the trees and the wet ground would each use, as multiples of the day's ET0.
+  crop_coefficient: Coefficient = 0.65,
+  evaporation_coefficient: Coefficient = 0.5,
+}
+  where root_depth_cm <= layers.sum(layer => layer.thickness_cm),
+    "the layers must reach at least as deep as the roots"
+
+pub type Plots = List<Plot> where has_distinct_names(it), "two plots have the same name"
+pub type Name = Text where not it.is_blank(), "can't be blank"
+
+// These limits are far beyond any grove, and keep the model's arithmetic from overflowing.
+pub type CubicMetres = Decimal(3) where 0 < it <= 1_000_000
+pub type Hectares = Decimal(4) where 0 < it <= 1_000_000
+pub type Litres = Decimal(3) where 0 <= it <= 1_000_000_000
+pub type Coefficient = Decimal(3) where 0 <= it <= 2
+
+fn has_distinct_names(plots: [Plot]) -> Bool {
+  Set.of(plots.map(plot => unicode.name_key(plot.name))).size == plots.size
+}
+
+// Refuses a field that it doesn't know, so that a misspelled one can't fall back on its default.
+pub fn parse(text: Str) -> Grove { json.decode_strict<Grove>(text) }
