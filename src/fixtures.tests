@@ -1,3 +1,7 @@
+import ./grove { Plot }
+import ./season { Season }
+import ./weather
+
 // A grove that is small enough to work out by hand. Its one plot's roots can reach 100 mm of water,
 // which lasts ten days at the 10 mm a day of `dry_weather`. A turn gives it 30 mm.
 pub const small_grove = """
@@ -24,4 +28,18 @@ pub fn dry_weather() -> Text {
   var text = "date,rain_mm,et0_mm\n"
   for day in 1..=30 { text.add("2027-05-{day.zero_pad(2)},0,10\n") }
   text
+}
+
+pub fn season_of(grove_json: Str, weather_csv: Str) -> Season {
+  parsed = grove.parse(grove_json)
+  Season.new(parsed.crop, parsed.water, weather.parse(weather_csv))
+}
+
+pub fn dry_season() -> Season { season_of(small_grove, dry_weather()) }
+
+pub fn small_plot() -> Plot { grove.parse(small_grove).plots[0] }
+
+// Returns the number of turns on each day of May, given the dates that have one.
+pub fn turns_on(dates: [Int]) -> List<Size> {
+  List.filled_by(30, day => dates.count(date => date == day + 1))
 }

@@ -43,6 +43,8 @@ pub data Period {
   sensitivity: Fraction,  // the part of the oil that is lost if the trees get no water at all
 } where from <= to, "ends before it begins"
 
+pub fn Period.has(self, date: time.Date) -> Bool { @from <= date <= @to }
+
 pub fn Crop.period(self, stage: Stage) -> Period {
   match stage {
     :flowering => @flowering

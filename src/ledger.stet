@@ -1,0 +1,82 @@
+// Steps one plot through the season, and accounts for its water.
+import ./grove { Plot, Supply }
+import ./season { Day, Season }
+import ./soil { Soil }
+import ./units { Fraction, Water }
+
+// One plot's water over one day, or over several.
+pub type Ledger {
+  pub readonly start: Water,
+  pub readonly rain: Water = 0,
+  pub readonly irrigation: Water = 0,
+  pub readonly evaporation: Water = 0,
+  pub readonly uptake: Water = 0,
+  pub readonly drainage: Water = 0,
+  pub readonly end: Water,
+  pub readonly demand: Water = 0,  // what the trees would have drunk from moist soil
+}
+  claim @start + @rain + @irrigation == @evaporation + @uptake + @drainage + @end
+  claim @uptake <= @demand
+
+// A litre on a square metre is a millimetre. The units here are litres and square metres.
+pub fn turn_depth(plot: Plot, water: Supply) -> Water {
+  water.turn_m3.units * 1000 / plot.hectares.units
+}
+
+// Rain and turns arrive in the morning, so they count on their own day.
+fn pass_day(edit ground: Soil, plot: Plot, day: Day, irrigation: Water, easy: Fraction) -> Ledger {
+  claim result.start == (old ground).total() and result.end == ground.total()
+  claim result.rain == day.rain and result.irrigation == irrigation
+
+  start = ground.stored()
+  drainage = ground.soak(day.rain + irrigation)
+  evaporation = ground.evaporate(day.et0 * plot.evaporation_coefficient.units / 1000)
+  demand = day.et0 * plot.crop_coefficient.units / 1000
+  uptake = ground.drink(demand, easy)
+  end = ground.stored()
+  Ledger { start, rain: day.rain, irrigation, evaporation, uptake, drainage, end, demand }
+}
+
+// Returns a ledger for each day of the season, given the plot's number of turns on each.
+pub fn daily(plot: Plot, season: Season, turns: [Size]) -> List<Ledger> {
+  require turns.size == season.days.size
+  claim result.size == season.days.size
+  claim every day in 1..result.size { result[day].start == result[day - 1].end }
+  claim every day, entry in result {
+    entry.rain == season.days[day].rain
+      and entry.irrigation == turns[day] * turn_depth(plot, season.water)
+  }
+
+  depth = turn_depth(plot, season.water)
+  var ground = Soil.new(plot.layers, plot.root_depth_cm), entries = List<Ledger>()
+  for at, day in season.days {
+    entries.push(
+      pass_day(edit ground, plot, day, turns[at] * depth, season.crop.depletion_fraction)
+    )
+  }
+
+  entries
+}
+
+// Adds up the ledgers of days that follow each other.
+pub fn total(entries: [Ledger]) -> Ledger {
+  require not entries.is_empty()
+  require every day in 1..entries.size { entries[day].start == entries[day - 1].end }
+  claim result.start == entries[0].start and result.end == entries[entries.size - 1].end
+
+  var sum = Ledger { start: entries[0].start, end: entries[0].start }
+  for entry in entries {
+    sum = Ledger {
+      start: sum.start,
+      rain: sum.rain + entry.rain,
+      irrigation: sum.irrigation + entry.irrigation,
+      evaporation: sum.evaporation + entry.evaporation,
+      uptake: sum.uptake + entry.uptake,
+      drainage: sum.drainage + entry.drainage,
+      end: entry.end,
+      demand: sum.demand + entry.demand,
+    }
+  }
+
+  sum
+}

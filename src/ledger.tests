@@ -1,0 +1,33 @@
+import ./fixtures { dry_season, dry_weather, season_of, small_grove, small_plot, turns_on }
+
+test "a turn is shallower on a larger plot" {
+  expect turn_depth(small_plot(), dry_season().water) == 30_000
+  expect turn_depth(Plot { ..small_plot(), hectares: 2.5 }, dry_season().water) == 12_000
+}
+
+test "with no water, the trees drink for ten days" {
+  entries = daily(small_plot(), dry_season(), turns_on([]))
+  expect entries[9].uptake == 10_000 and entries[10].uptake == 0
+  expect total(entries) == Ledger { start: 150_000, uptake: 100_000, end: 50_000, demand: 300_000 }
+}
+
+test "turns and rain count on their own day, and what doesn't fit drains" {
+  wet = season_of(small_grove, dry_weather().replace("05-30,0,", "05-30,12.5,"))
+  entries = daily(small_plot(), wet, turns_on([5, 5]))
+  expect entries[4].irrigation == 60_000 and entries[4].drainage == 20_000
+  expect total(entries) == Ledger {
+    start: 150_000,
+    rain: 12_500,
+    irrigation: 60_000,
+    uptake: 150_000,
+    drainage: 20_000,
+    end: 52_500,
+    demand: 300_000,
+  }
+}
+
+test "the coefficients scale the day's ET0" {
+  plot = Plot { ..small_plot(), crop_coefficient: 0.6, evaporation_coefficient: 0.25 }
+  first = daily(plot, dry_season(), turns_on([]))[0]
+  expect first.uptake == 6_000 and first.evaporation == 2_500
+}

@@ -1,0 +1,43 @@
+// A grove's calendar, lined up with its weather.
+import time
+import ./grove { Crop, Stage, Supply }
+import ./units { Water }
+import ./weather { Weather }
+
+pub data Day { date: time.Date, rain: Water, et0: Water, stage: Stage? }
+
+// A date in the grove file that the weather doesn't cover.
+pub type NoWeather = water_day(time.Date) | stage(Stage, time.Date)
+
+NoWeather is Shown {
+  fn text(self) -> LogLine {
+    match self {
+      :water_day(date) => "it doesn't cover {date}, which is a water day"
+      :stage(stage, date) => "it doesn't cover {date}, which is in {stage.name}"
+    }
+  }
+}
+
+pub data Season { days: List<Day>, crop: Crop, water: Supply }
+
+// The season lasts as long as the weather, which must have no gaps.
+pub fn Season.new(crop: Crop, water: Supply, forecast: [Weather]) -> Season {
+  dates = Set.of(forecast.map(day => day.date))
+  for stage in Stage.all {
+    period = crop.period(stage)
+    for date in [period.from, period.to] {
+      if not dates.has(date) { fail NoWeather.stage(stage, date) }
+    }
+  }
+
+  for date in water.days {
+    if not dates.has(date) { fail NoWeather.water_day(date) }
+  }
+
+  days = forecast.map(day => {
+    stage = Stage.all.first_where(stage => crop.period(stage).has(day.date))
+    Day { date: day.date, rain: day.rain, et0: day.et0, stage }
+  })
+
+  Season { days, crop, water }
+}
