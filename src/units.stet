@@ -4,6 +4,9 @@
 // A depth of water, in micrometres.
 pub type Water = Int where it >= 0
 
+// An amount of oil.
+pub type Millilitres = Int where it >= 0
+
 pub type Fraction = Decimal(3) where 0 <= it <= 1
 
 pub fn fraction_of(water: Water, fraction: Fraction) -> Water { water * fraction.units / 1000 }

@@ -1,0 +1,29 @@
+import ./fixtures { dry_season, dry_weather, season_of, small_grove, small_plot, turns_on }
+
+test "each stage takes its part of what the earlier ones left" {
+  // Flowering has water. Then 20% of 1,000 litres is lost, and then half of the other 800.
+  expect loss(small_plot(), dry_season(), turns_on([])) == 600_000
+}
+
+test "a turn is worth most in the stage that is both dry and sensitive" {
+  // Three of a stage's ten days get water, so its stress falls to 70%.
+  entries = ledger.daily(small_plot(), dry_season(), turns_on([15]))
+  expect Stage.all.map(stage => Int(stress_in(stage, dry_season(), entries)))
+    == [0, 700_000, 1_000_000]
+  expect loss(small_plot(), dry_season(), turns_on([15])) == 570_000
+  expect loss(small_plot(), dry_season(), turns_on([25])) == 480_000
+}
+
+test "thirst between stages costs nothing" {
+  season = season_of(small_grove.replace("2027-05-21", "2027-05-28"), dry_weather())
+  expect loss(small_plot(), season, turns_on([11, 14, 17, 20, 28])) == 0
+}
+
+test "trees that ask for no water lose no oil" {
+  expect loss(Plot { ..small_plot(), crop_coefficient: 0 }, dry_season(), turns_on([])) == 0
+}
+
+test "the largest yield doesn't overflow" {
+  plot = Plot { ..small_plot(), oil_litres: 1_000_000_000 }
+  expect loss(plot, dry_season(), turns_on([])) == 600_000_000_000
+}
