@@ -1,0 +1,84 @@
+// Spends the ration one turn at a time, each where it saves the most oil.
+import ./grove { Plot }
+import ./harvest { loss }
+import ./season { Season }
+
+// One plot's number of turns on each day of the season.
+pub type Turns = List<Size>
+
+// Both are positions, in the grove's plots and in the season's days.
+data Turn { plot: Size, day: Size }
+
+pub fn no_turns(season: Season) -> Turns { List.filled(season.days.size, 0) }
+
+fn with_turn(turns: [Size], day: Size) -> Turns {
+  var more = copy turns
+  more[day] += 1
+  more
+}
+
+fn is_water_day(season: Season, day: Size) -> Bool { season.water.days.has(season.days[day].date) }
+
+// Returns, for each day, the oil that one more turn would save. It is 0 if no water comes that day.
+fn savings_of(plot: Plot, season: Season, turns: [Size]) -> List<Int> {
+  current = loss(plot, season, turns)
+  List.filled_by(season.days.size, day => {
+    if is_water_day(season, day) { current - loss(plot, season, with_turn(turns, day)) } else { 0 }
+  })
+}
+
+type Planner {
+  plots: List<Plot>,
+  season: Season,
+  calendar: List<Turns>,
+  spent: Int = 0,
+  spent_on: List<Int>,
+
+  // Plots don't share soil, so a turn changes only its own plot's savings.
+  savings: List<List<Int>>,
+}
+
+fn Planner.new(plots: [Plot], season: Season) -> Planner {
+  Planner {
+    plots: copy plots,
+    season,
+    calendar: List.filled(plots.size, no_turns(season)),
+    spent_on: List.filled(season.days.size, 0),
+    savings: plots.map(plot => savings_of(plot, season, no_turns(season))),
+  }
+}
+
+fn Planner.has_room(self, day: Size) -> Bool {
+  limit = @season.water.turns_per_day else return true
+  @spent_on[day] < limit
+}
+
+// Returns none if no turn saves anything. A tie goes to the earlier plot, and then the earlier day.
+fn Planner.best_turn(self) -> Turn? {
+  var best: Turn? = none, most = 0
+  for plot, by_day in @savings {
+    for day, saving in by_day {
+      if saving > most and @has_room(day) { (best, most) = (Turn { plot, day }, saving) }
+    }
+  }
+
+  best
+}
+
+fn Planner.spend(edit self, turn: Turn) {
+  @calendar[turn.plot][turn.day] += 1
+  @spent_on[turn.day] += 1
+  @spent += 1
+  @savings[turn.plot] = savings_of(@plots[turn.plot], @season, @calendar[turn.plot])
+}
+
+// Returns each plot's turns.
+pub fn plan(plots: [Plot], season: Season) -> List<Turns> {
+  var planner = Planner.new(plots, season)
+  while planner.spent < season.water.ration {
+    turn = planner.best_turn() else break
+    planner.spend(turn)
+  }
+
+  planner.calendar
+}

@@ -1,0 +1,43 @@
+import ./fixtures { dry_season, small_plot, turns_on }
+
+fn dry_season_with(ration: grove.Count, turns_per_day: grove.Count? = none) -> Season {
+  var season = dry_season()
+  season.water.ration = ration
+  season.water.turns_per_day = turns_per_day
+  season
+}
+
+test "a turn goes to the day when it saves most" {
+  expect plan([small_plot()], dry_season_with(1)) == [turns_on([25])]
+}
+
+test "a turn goes to the plot where it saves most, and a tie to the first" {
+  rich = Plot { ..small_plot(), oil_litres: 1_001 }
+  expect plan([small_plot(), rich], dry_season_with(1)) == [turns_on([]), turns_on([25])]
+  expect plan([rich, rich], dry_season_with(1)) == [turns_on([25]), turns_on([])]
+}
+
+test "a full day sends the next turn to another" {
+  expect plan([small_plot()], dry_season_with(2)) == [turns_on([25, 25])]
+
+  // The 5th and the 15th tie, as either gives three days' water at pit hardening.
+  expect plan([small_plot()], dry_season_with(2, 1)) == [turns_on([5, 25])]
+}
+
+test "turns that would save nothing are left unspent" {
+  barren = Plot { ..small_plot(), oil_litres: 0 }
+  expect plan([barren], dry_season_with(9)) == [turns_on([])]
+
+  // The soil has room for 40 mm on the 5th and 100 on the 15th, and needs 60 on the 25th.
+  turns = plan([small_plot()], dry_season_with(Int.max_value()))[0]
+  expect loss(small_plot(), dry_season(), turns) == 0
+  expect turns == turns_on([5, 5, 15, 15, 15, 15, 25, 25])
+}
+
+test "with no ration, no room, no water days or no plots, nothing is spent" {
+  var no_days = dry_season()
+  no_days.water.days = []
+  expect plan([small_plot()], each(dry_season_with(0), dry_season_with(5, 0), no_days))
+    == [turns_on([])]
+  expect plan([], dry_season()).is_empty()
+}
