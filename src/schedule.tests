@@ -1,4 +1,5 @@
 import ./fixtures { dry_season, small_plot, turns_on }
+import ./model { random_grove, slow_plan }
 
 fn dry_season_with(ration: grove.Count, turns_per_day: grove.Count? = none) -> Season {
   var season = dry_season()
@@ -40,4 +41,9 @@ test "with no ration, no room, no water days or no plots, nothing is spent" {
   expect plan([small_plot()], each(dry_season_with(0), dry_season_with(5, 0), no_days))
     == [turns_on([])]
   expect plan([], dry_season()).is_empty()
+}
+
+test "matches a planner that tries everything each time" (seed: u64) {
+  (plots, season) = random_grove(seed)
+  expect plan(plots, season) == slow_plan(plots, season)
 }
