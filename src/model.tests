@@ -64,6 +64,23 @@ fn grove_loss(plots: [Plot], season: Season, calendar: [List<Size>]) -> Int {
   total
 }
 
+fn without_a_needless_turn(
+  plots: [Plot],
+  season: Season,
+  calendar: [List<Size>],
+) -> List<List<Size>>? {
+  for plot, turns in calendar {
+    for day, count in turns {
+      if count == 0 { continue }
+      var fewer = copy calendar
+      fewer[plot][day] -= 1
+      if grove_loss(plots, season, fewer) <= grove_loss(plots, season, calendar) { return fewer }
+    }
+  }
+
+  none
+}
+
 // Tries every turn on the whole grove each time, and remembers nothing.
 pub fn slow_plan(plots: [Plot], season: Season) -> List<List<Size>> {
   var calendar = plots.map(_ => season.days.map(_ => Size(0)))
@@ -82,6 +99,7 @@ pub fn slow_plan(plots: [Plot], season: Season) -> List<List<Size>> {
     best = choices.find_min_by(choice => grove_loss(plots, season, choice)) else panic("not empty")
     if best == 0 { break }
     calendar = choices[best]
+    while without_a_needless_turn(plots, season, calendar) is some(fewer) { calendar = fewer }
   }
 
   calendar

@@ -17,6 +17,26 @@ fn with_turn(turns: [Size], day: Size) -> Turns {
   more
 }
 
+fn without_turn(turns: [Size], day: Size) -> Turns {
+  var fewer = copy turns
+  fewer[day] -= 1
+  fewer
+}
+
+// Returns the oil that the plot would lose by missing one of its turns on this day.
+pub fn cost_of_missing(plot: Plot, season: Season, turns: [Size], day: Size) -> Int {
+  loss(plot, season, without_turn(turns, day)) - loss(plot, season, turns)
+}
+
+// Returns the first day with a turn that the plot could miss at no cost.
+fn needless_day(plot: Plot, season: Season, turns: [Size]) -> Size? {
+  for day, count in turns {
+    if count > 0 and cost_of_missing(plot, season, turns, day) <= 0 { return day }
+  }
+
+  none
+}
+
 fn is_water_day(season: Season, day: Size) -> Bool { season.water.days.has(season.days[day].date) }
 
 // Returns, for each day, the oil that one more turn would save. It is 0 if no water comes that day.
@@ -69,6 +89,16 @@ fn Planner.spend(edit self, turn: Turn) {
   @calendar[turn.plot][turn.day] += 1
   @spent_on[turn.day] += 1
   @spent += 1
+
+  // Later turns can do all of an earlier one's work, and then it goes back to the ration. This
+  // can't go round in circles, since each turn that's spent lowers the loss and this never raises
+  // it.
+  while needless_day(@plots[turn.plot], @season, @calendar[turn.plot]) is some(day) {
+    @calendar[turn.plot][day] -= 1
+    @spent_on[day] -= 1
+    @spent -= 1
+  }
+
   @savings[turn.plot] = savings_of(@plots[turn.plot], @season, @calendar[turn.plot])
 }
 

@@ -47,3 +47,32 @@ test "matches a planner that tries everything each time" (seed: u64) {
   (plots, season) = random_grove(seed)
   expect plan(plots, season) == slow_plan(plots, season)
 }
+
+fn expect_no_wasted_turn(seed: u64) {
+  (plots, season) = random_grove(seed)
+  for at, turns in plan(plots, season) {
+    for day, count in turns {
+      if count == 0 { continue }
+      var fewer = copy turns
+      fewer[day] -= 1
+      expect loss(plots[at], season, fewer) > loss(plots[at], season, turns)
+    }
+  }
+}
+
+test "every turn on the calendar saves oil" (seed: u64) { expect_no_wasted_turn(seed) }
+test "a grove that once kept a needless turn" { expect_no_wasted_turn(18446744073709551615) }
+
+test "a turn that later ones make needless goes back to the ration" {
+  // Here a turn lasts ten days. The best first one straddles two stages, and the next two cover it.
+  var season = dry_season_with(3)
+  season.crop.pit_hardening.sensitivity = 0.5
+  season.water.turn_m3 = 1000
+  season.water.days = [season.days[10].date, season.days[15].date, season.days[20].date]
+  expect plan([small_plot()], season) == [turns_on([11, 21])]
+
+  // The freed turn, and its place in the day, then go to a poorer plot.
+  season.water.turns_per_day = 1
+  poor = Plot { ..small_plot(), oil_litres: 10 }
+  expect plan([small_plot(), poor], season) == [turns_on([11, 21]), turns_on([16])]
+}
