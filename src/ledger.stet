@@ -18,6 +18,11 @@ pub type Ledger {
   claim @start + @rain + @irrigation == @evaporation + @uptake + @drainage + @end
   claim @uptake <= @demand
 
+// Returns the terms of the balance, in the order that reports show them.
+pub fn Ledger.amounts(self) -> List<Water> {
+  [@start, @rain, @irrigation, @evaporation, @uptake, @drainage, @end]
+}
+
 // A litre on a square metre is a millimetre. The units here are litres and square metres.
 pub fn turn_depth(plot: Plot, water: Supply) -> Water {
   water.turn_m3.units * 1000 / plot.hectares.units

@@ -1,0 +1,63 @@
+import server/scenarios { CommandResult, run_command, write_file }
+import ./fixtures { dry_weather, small_grove }
+
+fn with_tool(scene: fn()) {
+  scenarios.run(main, autostart: false, () => {
+    write_file("grove.json", small_grove)
+    write_file("weather.csv", dry_weather())
+    scene()
+  })
+}
+
+test "prints the calendar, the losses and the ledger" with scenarios {
+  expected = """
+    Season  2027-05-01 to 2027-05-30
+    Turns   2 of 2 spent
+    Loss    360.0 of 1000.0 litres (36.0%)
+    Saved   240.0 litres, against not watering
+
+    Watering calendar
+    Date        Stage          Plot  Turns    mm  Litres lost if one is missed
+    2027-05-25  Oil formation  Aïn       2  60.0                         120.0
+
+    Stress in each stage, and expected loss of oil
+    Plot  Turns  Flowering  Pit hardening  Oil formation   Loss  Litres lost  Lost if unwatered
+    Aïn       2       0.0%         100.0%          40.0%  36.0%        360.0              600.0
+
+    Water ledger, in mm
+    Plot  Start  + Rain  + Turns  - Evaporation  - Uptake  - Drainage  = End
+    Aïn   150.0     0.0     60.0            0.0     160.0         0.0   50.0
+
+    """
+
+  with_tool(() => {
+    expect run_command("grove.json weather.csv") == CommandResult { stdout: expected }
+  })
+}
+
+fn refused(exit_code: u8, message: Str) -> CommandResult {
+  CommandResult { exit_code, stderr: "olive-turns: {message}\n" }
+}
+
+test "a mistake in a file names the file and the place" with scenarios {
+  with_tool(() => {
+    write_file("bad.json", small_grove.replace("0.6", "6"))
+    expect run_command("bad.json weather.csv")
+      == refused(1, `bad.json: "crop.flowering.sensitivity": must be 0 to 1`)
+
+    write_file("gap.csv", dry_weather().replace("2027-05-02,0,10\n", ""))
+    expect run_command("grove.json gap.csv")
+      == refused(1, "gap.csv: line 3: 2027-05-03 isn't the day after 2027-05-01")
+
+    write_file("short.csv", dry_weather().replace("2027-05-30,0,10\n", ""))
+    expect run_command("grove.json short.csv")
+      == refused(1, "short.csv: it doesn't cover 2027-05-30, which is in oil_formation")
+  })
+}
+
+test "a missing file or a wrong command line exits with 2" with scenarios {
+  with_tool(() => {
+    expect run_command("none.json weather.csv") == refused(2, "none.json: no such file or folder")
+    expect run_command("grove.json").exit_code == 2
+  })
+}

@@ -1,0 +1,117 @@
+// Writes the calendar, and what it means for each plot, for a person to read.
+import unicode { Align }
+import ./grove { Plot, Stage }
+import ./harvest { full_stress }
+import ./ledger
+import ./schedule { Turns }
+import ./season { Season }
+
+// Shows a count of thousandths to one decimal place. An amount that is too small to show is marked,
+// so that a turn never seems to save nothing.
+fn one_place(thousandths: Int) -> Text {
+  require thousandths >= 0
+
+  tenths = (thousandths + 50) / 100
+  if tenths == 0 and thousandths > 0 { "<0.1" } else { "{tenths / 10}.{tenths % 10}" }
+}
+
+fn percent(part: Int, whole: Int) -> Text {
+  if whole == 0 { return "0.0%" }
+  share = part.mul_div(100_000, whole, :down) else panic("a part is no more than its whole")
+  "{one_place(share)}%"
+}
+
+// The first `word_columns` columns are words, and the rest are numbers.
+fn section(title: Str, rows: [List<Text>], word_columns: Size) -> Text {
+  alignments =
+    List.filled_by(rows[0].size, at => if at < word_columns { Align.left } else { Align.right })
+  "{title}\n{unicode.format_table(rows, alignments)}"
+}
+
+fn summary(plots: [Plot], season: Season, calendar: [Turns]) -> Text {
+  var full_yield = 0, loss = 0, unwatered_loss = 0
+  for at, plot in plots {
+    full_yield += plot.oil_litres.units
+    loss += harvest.loss(plot, season, calendar[at])
+    unwatered_loss += harvest.loss(plot, season, schedule.no_turns(season))
+  }
+
+  spent = calendar.sum(turns => turns.sum())
+  left = season.water.ration - spent
+  reason = if season.water.turns_per_day is none { "" } else { " on a day that has room" }
+  unspent = if left == 0 { "" } else { ", and {left} left because no turn saves oil{reason}" }
+  """
+    Season  {season.days[0].date} to {season.days[season.days.size - 1].date}
+    Turns   {spent} of {season.water.ration} spent{unspent}
+    Loss    {one_place(loss)} of {one_place(full_yield)} litres ({percent(loss, full_yield)})
+    Saved   {one_place(unwatered_loss - loss)} litres, against not watering
+
+    """
+}
+
+fn watering(plots: [Plot], season: Season, calendar: [Turns]) -> Text {
+  var rows: List<List<Text>> = [
+    ["Date", "Stage", "Plot", "Turns", "mm", "Litres lost if one is missed"],
+  ]
+  for day_at, day in season.days {
+    for plot_at, plot in plots {
+      count = calendar[plot_at][day_at]
+      if count == 0 { continue }
+      rows.push([
+        "{day.date}",
+        day.stage?.title else "-",
+        plot.name,
+        "{count}",
+        one_place(count * ledger.turn_depth(plot, season.water)),
+        one_place(schedule.cost_of_missing(plot, season, calendar[plot_at], day_at)),
+      ])
+    }
+  }
+
+  if rows.size == 1 { return "Watering calendar\nNo turns.\n" }
+  section("Watering calendar", rows, 3)
+}
+
+fn losses(plots: [Plot], season: Season, calendar: [Turns]) -> Text {
+  var header: List<Text> = ["Plot", "Turns"]
+  for stage in Stage.all { header.push(stage.title) }
+  header.append(["Loss", "Litres lost", "Lost if unwatered"])
+
+  var rows: List<List<Text>> = [header]
+  for at, plot in plots {
+    entries = ledger.daily(plot, season, calendar[at])
+    var row: List<Text> = [plot.name, "{calendar[at].sum()}"]
+    for stage in Stage.all {
+      row.push(percent(harvest.stress_in(stage, season, entries), full_stress))
+    }
+
+    loss = harvest.loss(plot, season, calendar[at])
+    unwatered_loss = harvest.loss(plot, season, schedule.no_turns(season))
+    row.append([percent(loss, plot.oil_litres.units), one_place(loss), one_place(unwatered_loss)])
+    rows.push(row)
+  }
+
+  section("Stress in each stage, and expected loss of oil", rows, 1)
+}
+
+fn ledgers(plots: [Plot], season: Season, calendar: [Turns]) -> Text {
+  var rows: List<List<Text>> = [
+    ["Plot", "Start", "+ Rain", "+ Turns", "- Evaporation", "- Uptake", "- Drainage", "= End"],
+  ]
+
+  for at, plot in plots {
+    total = ledger.total(ledger.daily(plot, season, calendar[at]))
+    rows.push([plot.name] + total.amounts().map(amount => one_place(amount)))
+  }
+
+  section("Water ledger, in mm", rows, 1)
+}
+
+pub fn text(plots: [Plot], season: Season, calendar: [Turns]) -> Text {
+  [
+    summary(plots, season, calendar),
+    watering(plots, season, calendar),
+    losses(plots, season, calendar),
+    ledgers(plots, season, calendar),
+  ].join("\n")
+}

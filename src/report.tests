@@ -1,0 +1,53 @@
+import ./fixtures { dry_season, small_plot, turns_on }
+import ./model { random_grove }
+
+expect [0, 1, 49, 50, 149, 150, 12_960].map(n => one_place(n))
+  == ["0.0", "<0.1", "<0.1", "0.1", "0.1", "0.2", "13.0"]
+
+expect percent(123_499, 1_000_000) == "12.3%" and percent(0, 0) == "0.0%"
+
+test "says when turns are left unspent" {
+  barren = Plot { ..small_plot(), oil_litres: 0 }
+  shown = text([barren], dry_season(), [turns_on([])])
+  expect shown.contains("0 of 2 spent, and 2 left because no turn saves oil\n")
+  expect shown.contains("Watering calendar\nNo turns.\n")
+}
+
+test "a plot's name can't break the table or control the terminal" {
+  plot = Plot { ..small_plot(), name: "a\nb\u{1b}[2J" }
+  shown = text([plot], dry_season(), [turns_on([25])])
+  expect not shown.contains("a\nb") and not shown.contains("\u{1b}")
+}
+
+fn number(cell: Str) -> F64 {
+  cell.trim_prefix("<").to_float() else panic("not a number: {cell}")
+}
+
+test "each printed ledger balances within its rounding" (seed: u64) {
+  (plots, season) = random_grove(seed)
+  shown = ledgers(plots, season, schedule.plan(plots, season))
+  rows = shown.lines()
+  expect rows.size == 2 + plots.size
+  for row in rows[2..] {
+    cells = row.words().list()
+    mm = cells[1..].map(cell => number(cell))
+
+    // Rounding moves a cell by up to 0.05 mm, and "<0.1" is read here as 0.1.
+    allowed = 0.05 * F64(mm.size + row.count("<"))
+    expect (mm[0] + mm[1] + mm[2] - mm[3] - mm[4] - mm[5] - mm[6]).abs() <= allowed
+  }
+}
+
+test "the printed calendar has every turn, on water days only" (seed: u64) {
+  (plots, season) = random_grove(seed)
+  calendar = schedule.plan(plots, season)
+  shown = watering(plots, season, calendar)
+  var printed = 0.0
+  for row in shown.lines()[2..] {
+    cells = row.words().list()
+    expect season.water.days.any(date => "{date}" == cells[0])
+    printed += number(cells[cells.size - 3])
+  }
+
+  expect printed == F64(calendar.sum(turns => turns.sum()))
+}
