@@ -1,5 +1,6 @@
 import cli
 import io
+import ./diary
 import ./grove
 import ./report
 import ./schedule
@@ -10,6 +11,7 @@ import ./weather
 data Options {
   grove: cli.File,    // JSON that describes the plots, the crop and the water
   weather: cli.File,  // CSV with the columns date, rain_mm and et0_mm
+  daily: Bool,        // print each plot's ledger for each day as CSV, in place of the report
 }
 
 Options is cli.Cli { grove as "GROVE", weather as "WEATHER" }
@@ -33,7 +35,13 @@ fn run(options: Options) {
   }
 
   calendar = schedule.plan(olives.plots, year)
-  io.with_stdout(add => add(report.text(olives.plots, year, calendar))) catch e {
+  io.with_stdout(add => {
+    if options.daily {
+      diary.write(olives.plots, year, calendar, add)
+    } else {
+      add(report.text(olives.plots, year, calendar))
+    }
+  }) catch e {
     fail Failure { exit_code: 3, message: "the output is incomplete: {e}" }
   }
 }

@@ -35,6 +35,25 @@ test "prints the calendar, the losses and the ledger" with scenarios {
   })
 }
 
+test "--daily prints a row for each day" with scenarios {
+  with_tool(() => {
+    output = run_command("grove.json weather.csv --daily").stdout
+    rows = output.lines()
+    expect rows.size == 31 and rows[0].starts_with("plot,date,stage,turns,start_mm,rain_mm,")
+    expect rows[24]
+      == "Aïn,2027-05-24,oil_formation,0,50.000,0.000,0.000,0.000,0.000,0.000,50.000,100.0000"
+    expect rows[25]
+      == "Aïn,2027-05-25,oil_formation,2,50.000,0.000,60.000,0.000,10.000,0.000,100.000,0.0000"
+  })
+}
+
+test "--daily doesn't let a spreadsheet run a plot's name" with scenarios {
+  with_tool(() => {
+    write_file("odd.json", small_grove.replace("Aïn", "=1+1"))
+    expect run_command("odd.json weather.csv --daily").stdout.contains("'=1+1")
+  })
+}
+
 fn refused(exit_code: u8, message: Str) -> CommandResult {
   CommandResult { exit_code, stderr: "olive-turns: {message}\n" }
 }

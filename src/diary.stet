@@ -1,0 +1,38 @@
+// Writes each plot's ledger for each day as CSV, for a spreadsheet.
+import csv
+import ./grove { Plot }
+import ./harvest
+import ./ledger
+import ./schedule { Turns }
+import ./season { Season }
+
+const header: List<Text> = [
+  "plot", "date", "stage", "turns", "start_mm", "rain_mm", "irrigation_mm", "evaporation_mm",
+  "uptake_mm", "drainage_mm", "end_mm", "stress_pct",
+]
+
+// The model counts in thousandths of a millimetre, so the rows balance exactly.
+type Millimetres = Decimal(3)
+type Percentage = Decimal(4)
+
+// Passes the text to `add` one plot at a time, as a large grove's can be long.
+pub fn write<E>(plots: [Plot], season: Season, calendar: [Turns], add: fn([u8]) fails E) {
+  var out = csv.Writer.for_people(',', [:words], line_ending: :lf)
+  out.write_row(header)
+  add(out.take_text())
+  for plot_at, plot in plots {
+    turns = calendar[plot_at]
+    for at, entry in ledger.daily(plot, season, turns) {
+      day = season.days[at]
+      out.write_cell(plot.name)
+      out.write_cell("{day.date}")
+      out.write_cell(day.stage?.name else "")
+      out.write_cell("{turns[at]}")
+      for amount in entry.amounts() { out.write_cell("{Millimetres.units(amount)}") }
+      out.write_cell("{Percentage.units(harvest.stress_of(entry.uptake, entry.demand))}")
+      out.end_row()
+    }
+
+    add(out.take_text())
+  }
+}
