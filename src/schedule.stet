@@ -28,6 +28,11 @@ pub fn cost_of_missing(plot: Plot, season: Season, turns: [Size], day: Size) -> 
   loss(plot, season, without_turn(turns, day)) - loss(plot, season, turns)
 }
 
+// The number of turns that all the plots take on one day.
+spec fn taken_on(calendar: [Turns], day: Int) -> Int {
+  calendar.sum(turns => turns.get(day) else 0)
+}
+
 // Returns the first day with a turn that the plot could miss at no cost.
 fn needless_day(plot: Plot, season: Season, turns: [Size]) -> Size? {
   for day, count in turns {
@@ -41,6 +46,11 @@ fn is_water_day(season: Season, day: Size) -> Bool { season.water.days.has(seaso
 
 // Returns, for each day, the oil that one more turn would save. It is 0 if no water comes that day.
 fn savings_of(plot: Plot, season: Season, turns: [Size]) -> List<Int> {
+  claim result.size == season.days.size
+  claim every day, saving in result {
+    if saving > 0 { is_water_day(season, day) }
+  }
+
   current = loss(plot, season, turns)
   List.filled_by(season.days.size, day => {
     if is_water_day(season, day) { current - loss(plot, season, with_turn(turns, day)) } else { 0 }
@@ -57,8 +67,29 @@ type Planner {
   // Plots don't share soil, so a turn changes only its own plot's savings.
   savings: List<List<Int>>,
 }
+  claim @calendar.size == @plots.size and @savings.size == @plots.size
+  claim @spent_on.size == @season.days.size
+  claim every turns in @calendar { turns.size == @season.days.size }
+  claim every by_day in @savings { by_day.size == @season.days.size }
+  claim @spent == @calendar.sum(turns => turns.sum()) and @spent <= @season.water.ration
+  claim every day, count in @spent_on { count == taken_on(@calendar, day) }
+  claim if @season.water.turns_per_day is some(limit) {
+    every count in @spent_on { count <= limit }
+  }
+  claim every turns in @calendar {
+    every day, count in turns {
+      if count > 0 { is_water_day(@season, day) }
+    }
+  }
+  claim every by_day in @savings {
+    every day, saving in by_day {
+      if saving > 0 { is_water_day(@season, day) }
+    }
+  }
 
 fn Planner.new(plots: [Plot], season: Season) -> Planner {
+  claim result.plots == plots and result.season == season
+
   Planner {
     plots: copy plots,
     season,
@@ -75,6 +106,13 @@ fn Planner.has_room(self, day: Size) -> Bool {
 
 // Returns none if no turn saves anything. A tie goes to the earlier plot, and then the earlier day.
 fn Planner.best_turn(self) -> Turn? {
+  claim if result is some(turn) {
+    turn.plot < @plots.size
+      and turn.day < @season.days.size
+      and @has_room(turn.day)
+      and @savings[turn.plot][turn.day] > 0
+  }
+
   var best: Turn? = none, most = 0
   for plot, by_day in @savings {
     for day, saving in by_day {
@@ -86,6 +124,12 @@ fn Planner.best_turn(self) -> Turn? {
 }
 
 fn Planner.spend(edit self, turn: Turn) {
+  proved require turn.plot < @plots.size and turn.day < @season.days.size
+  proved require @spent < @season.water.ration
+    and @has_room(turn.day)
+    and is_water_day(@season, turn.day)
+  claim @plots == old @plots and @season == old @season
+
   @calendar[turn.plot][turn.day] += 1
   @spent_on[turn.day] += 1
   @spent += 1
@@ -104,6 +148,18 @@ fn Planner.spend(edit self, turn: Turn) {
 
 // Returns each plot's turns.
 pub fn plan(plots: [Plot], season: Season) -> List<Turns> {
+  claim result.size == plots.size and every turns in result { turns.size == season.days.size }
+  claim result.sum(turns => turns.sum()) <= season.water.ration
+  claim if season.water.turns_per_day is some(limit) {
+    every day in 0..season.days.size { taken_on(result, day) <= limit }
+  }
+
+  claim every turns in result {
+    every day, count in turns {
+      if count > 0 { season.water.days.has(season.days[day].date) }
+    }
+  }
+
   var planner = Planner.new(plots, season)
   while planner.spent < season.water.ration {
     turn = planner.best_turn() else break
