@@ -68,6 +68,8 @@ pub fn total(entries: [Ledger]) -> Ledger {
   require not entries.is_empty()
   require every day in 1..entries.size { entries[day].start == entries[day - 1].end }
   claim result.start == entries[0].start and result.end == entries[entries.size - 1].end
+  claim result.rain == entries.sum(entry => entry.rain)
+  claim result.irrigation == entries.sum(entry => entry.irrigation)
 
   var sum = Ledger { start: entries[0].start, end: entries[0].start }
   for entry in entries {

@@ -1,4 +1,6 @@
 // Spends the ration one turn at a time, each where it saves the most oil.
+part schedule_terms
+
 import ./grove { Plot }
 import ./harvest { loss }
 import ./season { Season }
@@ -12,12 +14,22 @@ data Turn { plot: Size, day: Size }
 pub fn no_turns(season: Season) -> Turns { List.filled(season.days.size, 0) }
 
 fn with_turn(turns: [Size], day: Size) -> Turns {
+  claim result.size == turns.size
+  claim every at, count in turns {
+    result[at] == if at == day { count + 1 } else { count }
+  }
+
   var more = copy turns
   more[day] += 1
   more
 }
 
 fn without_turn(turns: [Size], day: Size) -> Turns {
+  claim result.size == turns.size
+  claim every at, count in turns {
+    result[at] == if at == day { count - 1 } else { count }
+  }
+
   var fewer = copy turns
   fewer[day] -= 1
   fewer
@@ -28,13 +40,14 @@ pub fn cost_of_missing(plot: Plot, season: Season, turns: [Size], day: Size) -> 
   loss(plot, season, without_turn(turns, day)) - loss(plot, season, turns)
 }
 
-// The number of turns that all the plots take on one day.
-spec fn taken_on(calendar: [Turns], day: Int) -> Int {
-  calendar.sum(turns => turns.get(day) else 0)
-}
-
 // Returns the first day with a turn that the plot could miss at no cost.
 fn needless_day(plot: Plot, season: Season, turns: [Size]) -> Size? {
+  claim if result is some(day) {
+    day < turns.size and turns[day] > 0
+  } else {
+    wastes_nothing(plot, season, turns)
+  }
+
   for day, count in turns {
     if count > 0 and cost_of_missing(plot, season, turns, day) <= 0 { return day }
   }
@@ -47,9 +60,7 @@ fn is_water_day(season: Season, day: Size) -> Bool { season.water.days.has(seaso
 // Returns, for each day, the oil that one more turn would save. It is 0 if no water comes that day.
 fn savings_of(plot: Plot, season: Season, turns: [Size]) -> List<Int> {
   claim result.size == season.days.size
-  claim every day, saving in result {
-    if saving > 0 { is_water_day(season, day) }
-  }
+  claim every day, saving in result { saving == gain(plot, season, turns, day) }
 
   current = loss(plot, season, turns)
   List.filled_by(season.days.size, day => {
@@ -81,10 +92,9 @@ type Planner {
       if count > 0 { is_water_day(@season, day) }
     }
   }
-  claim every by_day in @savings {
-    every day, saving in by_day {
-      if saving > 0 { is_water_day(@season, day) }
-    }
+  claim every at, plot in @plots { wastes_nothing(plot, @season, @calendar[at]) }
+  claim every at, by_day in @savings {
+    every day, saving in by_day { saving == gain(@plots[at], @season, @calendar[at], day) }
   }
 
 fn Planner.new(plots: [Plot], season: Season) -> Planner {
@@ -106,16 +116,18 @@ fn Planner.has_room(self, day: Size) -> Bool {
 
 // Returns none if no turn saves anything. A tie goes to the earlier plot, and then the earlier day.
 fn Planner.best_turn(self) -> Turn? {
-  claim if result is some(turn) {
-    turn.plot < @plots.size
-      and turn.day < @season.days.size
-      and @has_room(turn.day)
-      and @savings[turn.plot][turn.day] > 0
-  }
+  claim @is_candidate(result) and @saves_at_most(@saving_of(result), @plots.size)
 
   var best: Turn? = none, most = 0
   for plot, by_day in @savings {
+    invariant @is_candidate(best) and most == @saving_of(best) and @saves_at_most(most, plot)
+
     for day, saving in by_day {
+      invariant @is_candidate(best) and most == @saving_of(best) and @saves_at_most(most, plot)
+      invariant every earlier in 0..day {
+        if @has_room(earlier) { by_day[earlier] <= most }
+      }
+
       if saving > most and @has_room(day) { (best, most) = (Turn { plot, day }, saving) }
     }
   }
@@ -124,19 +136,15 @@ fn Planner.best_turn(self) -> Turn? {
 }
 
 fn Planner.spend(edit self, turn: Turn) {
-  proved require turn.plot < @plots.size and turn.day < @season.days.size
-  proved require @spent < @season.water.ration
-    and @has_room(turn.day)
-    and is_water_day(@season, turn.day)
+  proved require @spent < @season.water.ration and @is_best(turn)
   claim @plots == old @plots and @season == old @season
 
   @calendar[turn.plot][turn.day] += 1
   @spent_on[turn.day] += 1
   @spent += 1
 
-  // Later turns can do all of an earlier one's work, and then it goes back to the ration. This
-  // can't go round in circles, since each turn that's spent lowers the loss and this never raises
-  // it.
+  // Later turns can do all of an earlier one's work, and then it goes back to the ration. Planning
+  // still ends, since spending a turn lowers the loss and taking one back never raises it.
   while needless_day(@plots[turn.plot], @season, @calendar[turn.plot]) is some(day) {
     @calendar[turn.plot][day] -= 1
     @spent_on[day] -= 1
@@ -158,6 +166,11 @@ pub fn plan(plots: [Plot], season: Season) -> List<Turns> {
     every day, count in turns {
       if count > 0 { season.water.days.has(season.days[day].date) }
     }
+  }
+
+  claim every at, plot in plots { wastes_nothing(plot, season, result[at]) }
+  claim if result.sum(turns => turns.sum()) < season.water.ration {
+    no_turn_saves_more(0, plots, season, result)
   }
 
   var planner = Planner.new(plots, season)

@@ -1,0 +1,65 @@
+// The terms in which schedule.stet states its claims. None of this is built into the program.
+part of schedule
+
+// The number of turns that all the plots take on one day.
+spec fn taken_on(calendar: [Turns], day: Int) -> Int {
+  calendar.sum(turns => turns.get(day) else 0)
+}
+
+// What one more turn on this day would save the plot.
+spec fn gain(plot: Plot, season: Season, turns: [Size], day: Size) -> Int {
+  if not season.water.days.has(season.days[day].date) { return 0 }
+  loss(plot, season, turns) - loss(plot, season, with_turn(turns, day))
+}
+
+spec fn wastes_nothing(plot: Plot, season: Season, turns: [Size]) -> Bool {
+  every day, count in turns {
+    if count > 0 {
+      loss(plot, season, without_turn(turns, day)) > loss(plot, season, turns)
+    }
+  }
+}
+
+// Whether the calendar could take one more turn on this day, if the ration allowed it.
+spec fn is_open(season: Season, calendar: [Turns], day: Size) -> Bool {
+  season.water.days.has(season.days[day].date)
+    and if season.water.turns_per_day is some(limit) { taken_on(calendar, day) < limit }
+}
+
+spec fn no_turn_saves_more(most: Int, plots: [Plot], season: Season, calendar: [Turns]) -> Bool {
+  every at, plot in plots {
+    every day in 0..season.days.size {
+      if is_open(season, calendar, day) { gain(plot, season, calendar[at], day) <= most }
+    }
+  }
+}
+
+spec fn Planner.is_best(self, turn: Turn) -> Bool {
+  if turn.plot >= @plots.size or turn.day >= @season.days.size { return false }
+  saved = gain(@plots[turn.plot], @season, @calendar[turn.plot], turn.day)
+  is_open(@season, @calendar, turn.day)
+    and saved > 0
+    and no_turn_saves_more(saved, @plots, @season, @calendar)
+}
+
+// The rest describe the search of `savings`, in `best_turn`.
+spec fn Planner.is_candidate(self, choice: Turn?) -> Bool {
+  turn = choice else return true
+  turn.plot < @plots.size
+    and turn.day < @season.days.size
+    and @has_room(turn.day)
+    and @saving_of(turn) > 0
+}
+
+spec fn Planner.saving_of(self, choice: Turn?) -> Int {
+  if choice is some(turn) { @savings[turn.plot][turn.day] } else { 0 }
+}
+
+// Whether no turn that has room, on the first `plot_count` plots, saves more than `most`.
+spec fn Planner.saves_at_most(self, most: Int, plot_count: Int) -> Bool {
+  every plot in 0..plot_count {
+    every day, saving in @savings[plot] {
+      if @has_room(day) { saving <= most }
+    }
+  }
+}
