@@ -1,4 +1,5 @@
 import ./fixtures { dry_season, dry_weather, season_of, small_grove, small_plot, turns_on }
+import ./model { random_grove, slow_loss }
 
 test "each stage takes its part of what the earlier ones left" {
   // Flowering has water. Then 20% of 1,000 litres is lost, and then half of the other 800.
@@ -27,3 +28,28 @@ test "the largest yield doesn't overflow" {
   plot = Plot { ..small_plot(), oil_litres: 1_000_000_000 }
   expect loss(plot, dry_season(), turns_on([])) == 600_000_000_000
 }
+
+test "matches the formulas in floating point, to a litre in a thousand" (
+  seed: u64,
+  dates: List<Date>,
+) {
+  (plots, season) = random_grove(seed)
+  plot = Plot { ..plots[0], oil_litres: 1000 }
+  turns = turns_on(dates.map(date => Int(date)))[..season.days.size]
+  expect (F64(loss(plot, season, turns)) / 1e6 - slow_loss(plot, season, turns)).abs() < 0.001
+}
+
+test "one more turn never leaves the trees thirstier, beyond rounding" (
+  seed: u64,
+  dates: List<Date>,
+  extra: Date,
+) {
+  (plots, season) = random_grove(seed)
+  before = dates.map(date => Int(date))
+  drier = ledger.daily(plots[0], season, turns_on(before)[..season.days.size])
+  wetter = ledger.daily(plots[0], season, turns_on(before + [Int(extra)])[..season.days.size])
+  for day, entry in drier { expect wetter[day].uptake >= entry.uptake - 10 }
+}
+
+// A day of a generated season.
+type Date = Int where 1 <= it <= 18

@@ -1,4 +1,4 @@
-// Generated groves, and a slow planner that is written from SPEC.md to compare the real one with.
+// Generated groves, and slow versions of the planner and the soil to compare the real ones with.
 import random
 import time
 import ./grove { Crop, Period, Plot, Supply }
@@ -103,4 +103,70 @@ pub fn slow_plan(plots: [Plot], season: Season) -> List<List<Size>> {
   }
 
   calendar
+}
+
+// A bucket of soil for `slow_loss`, in mm.
+type Bucket { bottom: Int, water: F64, full: F64, wilting: F64 }
+
+// Takes water from the buckets above `depth_mm`, and returns how much.
+fn slow_draw(edit buckets: List<Bucket>, depth_mm: Int, floor: F64, easy: F64, demand: F64) -> F64 {
+  var available = 0.0, most = 0.0
+  for bucket in buckets.filter(one => one.bottom <= depth_mm) {
+    available += max(bucket.water - floor * bucket.wilting, 0.0)
+    most += bucket.full - floor * bucket.wilting
+  }
+
+  if available <= 0.0 { return 0.0 }
+  taken = min(demand * min(1.0, available / ((1.0 - easy) * most)), available)
+  for edit bucket in buckets {
+    if bucket.bottom > depth_mm { break }
+    bucket.water -= taken * max(bucket.water - floor * bucket.wilting, 0.0) / available
+  }
+
+  taken
+}
+
+// Returns the part of a plot's oil that is lost, by the textbook's formulas in floating point.
+pub fn slow_loss(plot: Plot, season: Season, turns: [Size]) -> F64 {
+  root_mm = plot.root_depth_cm.units
+  var buckets = List<Bucket>(), depth = 0
+  for layer in plot.layers {
+    for mm in 0..layer.thickness_cm.units {
+      if mm == 0 or depth == 100 or depth == root_mm {
+        buckets.push(Bucket { bottom: depth, water: 0.0, full: 0.0, wilting: 0.0 })
+      }
+
+      depth += 1
+      edit bucket = buckets[buckets.size - 1]
+      bucket.bottom = depth
+      bucket.water += F64(layer.moisture_pct) / 100.0
+      bucket.full += F64(layer.field_capacity_pct) / 100.0
+      bucket.wilting += F64(layer.wilting_point_pct) / 100.0
+    }
+  }
+
+  turn_mm = F64(season.water.turn_m3) / F64(plot.hectares) / 10.0
+  var drunk = List<(time.Date, F64, F64)>()
+  for at, day in season.days {
+    var inflow = F64(day.rain) / 1000.0 + F64(turns[at]) * turn_mm
+    for edit bucket in buckets {
+      kept = min(inflow, bucket.full - bucket.water)
+      bucket.water += kept
+      inflow -= kept
+    }
+
+    et0 = F64(day.et0) / 1000.0
+    _ = slow_draw(edit buckets, 100, 0.5, 0.4, et0 * F64(plot.evaporation_coefficient))
+    demand = et0 * F64(plot.crop_coefficient)
+    uptake = slow_draw(edit buckets, root_mm, 1.0, F64(season.crop.depletion_fraction), demand)
+    drunk.push((day.date, uptake, demand))
+  }
+
+  var kept = 1.0
+  for period in [season.crop.flowering, season.crop.pit_hardening, season.crop.oil_formation] {
+    days = drunk.filter(day => period.from <= day.0 <= period.to)
+    kept *= 1.0 - F64(period.sensitivity) * (1.0 - days.sum(day => day.1) / days.sum(day => day.2))
+  }
+
+  1.0 - kept
 }
