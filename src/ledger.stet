@@ -28,16 +28,17 @@ pub fn turn_depth(plot: Plot, water: Supply) -> Water {
   water.turn_m3.units * 1000 / plot.hectares.units
 }
 
-// Rain and turns arrive in the morning, so they count on their own day.
+// Rain and turns arrive in the morning, so they count on their own day. The roots drink before the
+// air does, so that even a shallow turn does some good.
 fn pass_day(edit ground: Soil, plot: Plot, day: Day, irrigation: Water, easy: Fraction) -> Ledger {
   claim result.start == (old ground).total() and result.end == ground.total()
   claim result.rain == day.rain and result.irrigation == irrigation
 
   start = ground.stored()
   drainage = ground.soak(day.rain + irrigation)
-  evaporation = ground.evaporate(day.et0 * plot.evaporation_coefficient.units / 1000)
   demand = day.et0 * plot.crop_coefficient.units / 1000
   uptake = ground.drink(demand, easy)
+  evaporation = ground.evaporate(day.et0 * plot.evaporation_coefficient.units / 1000)
   end = ground.stored()
   Ledger { start, rain: day.rain, irrigation, evaporation, uptake, drainage, end, demand }
 }

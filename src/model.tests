@@ -109,18 +109,18 @@ pub fn slow_plan(plots: [Plot], season: Season) -> List<List<Size>> {
 type Bucket { bottom: Int, water: F64, full: F64, wilting: F64 }
 
 // Takes water from the buckets above `depth_mm`, and returns how much.
-fn slow_draw(edit buckets: List<Bucket>, depth_mm: Int, floor: F64, easy: F64, demand: F64) -> F64 {
+fn slow_draw(edit buckets: List<Bucket>, depth_mm: Int, easy: F64, demand: F64) -> F64 {
   var available = 0.0, most = 0.0
   for bucket in buckets.filter(one => one.bottom <= depth_mm) {
-    available += max(bucket.water - floor * bucket.wilting, 0.0)
-    most += bucket.full - floor * bucket.wilting
+    available += max(bucket.water - bucket.wilting, 0.0)
+    most += bucket.full - bucket.wilting
   }
 
   if available <= 0.0 { return 0.0 }
   taken = min(demand * min(1.0, available / ((1.0 - easy) * most)), available)
   for edit bucket in buckets {
     if bucket.bottom > depth_mm { break }
-    bucket.water -= taken * max(bucket.water - floor * bucket.wilting, 0.0) / available
+    bucket.water -= taken * max(bucket.water - bucket.wilting, 0.0) / available
   }
 
   taken
@@ -156,9 +156,9 @@ pub fn slow_loss(plot: Plot, season: Season, turns: [Size]) -> F64 {
     }
 
     et0 = F64(day.et0) / 1000.0
-    _ = slow_draw(edit buckets, 100, 0.5, 0.4, et0 * F64(plot.evaporation_coefficient))
     demand = et0 * F64(plot.crop_coefficient)
-    uptake = slow_draw(edit buckets, root_mm, 1.0, F64(season.crop.depletion_fraction), demand)
+    uptake = slow_draw(edit buckets, root_mm, F64(season.crop.depletion_fraction), demand)
+    _ = slow_draw(edit buckets, 100, 0.4, et0 * F64(plot.evaporation_coefficient))
     drunk.push((day.date, uptake, demand))
   }
 

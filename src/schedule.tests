@@ -76,3 +76,9 @@ test "a turn that later ones make needless goes back to the ration" {
   poor = Plot { ..small_plot(), oil_litres: 10 }
   expect plan([small_plot(), poor], season) == [turns_on([11, 21]), turns_on([16])]
 }
+
+test "a large, dry plot is watered, though each turn gives it only 3 mm" {
+  large = Plot { ..small_plot(), hectares: 10, evaporation_coefficient: 2 }
+  turns = plan([large], dry_season_with(20))[0]
+  expect turns.sum() == 20
+}

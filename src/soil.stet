@@ -24,13 +24,16 @@ type Sink = air | roots
 // A part of a layer, cut so that each sink reaches all of it or none of it.
 type Slice { water: Water, capacity: Water, wilting: Water, is_surface: Bool, is_rooted: Bool }
 
-// Returns how much of `held` the sink could take. Roots stop at the wilting point, and the air at
-// half of it.
+// Returns how much of `held` the sink could take. FAO-56 lets the air go on to half the wilting
+// point, but a shallow turn on soil that dry would save nothing by itself, and so a large plot
+// would never get its first one.
 fn Slice.within_reach(self, sink: Sink, held: Water) -> Water {
-  match sink {
-    :air => if @is_surface { max(held - @wilting / 2, 0) } else { 0 }
-    :roots => if @is_rooted { max(held - @wilting, 0) } else { 0 }
+  is_reached = match sink {
+    :air => @is_surface
+    :roots => @is_rooted
   }
+
+  if is_reached { max(held - @wilting, 0) } else { 0 }
 }
 
 pub type Soil { slices: List<Slice> }

@@ -42,13 +42,13 @@ test "roots stop at the wilting point" {
   expect soil.drink(9_000, 1) == 0
 }
 
-test "the air dries only the top 10 cm, ever more slowly, to half the wilting point" {
+test "the air dries only the top 10 cm, ever more slowly, to the wilting point" {
   var soil = Soil.new([loam(100, 30)], 100)
-  expect soil.evaporate(10_000) == 10_000
-  expect soil.evaporate(7_500) == 7_500
+  expect soil.evaporate(8_000) == 8_000
+  expect soil.evaporate(6_000) == 6_000
   expect soil.evaporate(4_000) == 2_000
-  expect soil.evaporate(90_000) == 5_500
-  expect soil.waters() == [5_000, 270_000]
+  expect soil.evaporate(90_000) == 4_000
+  expect soil.waters() == [10_000, 270_000]
 }
 
 test "no soil makes or loses water, or holds more than its capacity" (
