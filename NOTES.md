@@ -5,16 +5,33 @@
   may also set `turns_per_day`, which covers the other reading.
 - **May one plot take several turns on one day?** It may, since SPEC.md sets no such limit and a
   large plot can need them.
-- **How much water is a turn?** One fixed volume, so it wets a small plot more deeply than a large one.
+- **How much water is a turn?** One fixed volume, so it wets a small plot more deeply than a
+  large one.
 - **How little counts as saving no yield?** Less than a millilitre of oil. A turn has to save that
-  by itself, so turns that would only help as a pair are left unspent.
+  by itself, so turns that would only help as a pair are left unspent. That can happen to a plot
+  that starts below its wilting point, if one turn is too shallow to lift it above.
 
 ## Rules that must always hold
 1. I am never told to use more turns than my ration, or than a day allows.
 2. Every turn is whole, goes to one plot and falls on a water day.
 3. No turn is wasted: if I skip any turn on the calendar, I lose oil.
-4. Each turn goes where it saves the most oil, and none is left over while it could still save some.
+4. Each turn goes where it saves the most oil, and none is left over while one more turn could
+   still save some.
 5. Each plot's water adds up: what it started with, plus rain and turns, is what evaporated, was
    drunk, drained or is still there.
 6. The loss that I am shown is that of the calendar I am shown, and is never more than the plot's
    whole crop.
+
+## Other rules
+- A tie goes to the plot that is listed first, and then to the earlier day.
+- Thirst outside the three stages costs no oil, but a turn may go there to fill the soil for later.
+- The stages must come in order and can't overlap.
+- Soil that starts above field capacity drains on the first day.
+- An unknown field in the grove, a repeated water day, and two plot names that differ only in case or
+  in spaces at the ends are refused. Extra columns in the weather are ignored.
+- Numbers that no real grove has are refused: a day with over 2,000 mm of rain or 50 mm of ET0, a
+  layer or roots over 100 m deep, a coefficient over 2, over a million hectares or cubic metres a
+  turn, and over a billion litres.
+- The weather is rounded to 0.001 mm. A number in the grove is refused if it has more decimal places
+  than are kept: 1 for centimetres, 2 for percentages, 4 for hectares and 3 for the rest.
+- The report rounds to one decimal place, and shows an amount that would round away as `<0.1`.
