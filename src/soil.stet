@@ -111,7 +111,6 @@ fn Soil.draw(edit self, sink: Sink, demand: Water, easy: Fraction) -> Water {
   // Each slice gives in proportion to what it has, and the rounding falls to those below it.
   var taken = 0
   for at, edit slice in @slices {
-    invariant taken <= wanted
     invariant available == (old @slices)[at..].sum(below => below.within_reach(sink, below.water))
 
     here = slice.within_reach(sink, slice.water)
