@@ -1,4 +1,4 @@
-import ./fixtures { dry_season, small_plot, turns_on }
+import ./fixtures { dry_season, season_of, small_plot, turns_on }
 import ./model { random_grove, slow_plan }
 
 fn dry_season_with(ration: grove.Count, turns_per_day: grove.Count? = none) -> Season {
@@ -48,8 +48,7 @@ test "matches a planner that tries everything each time" (seed: u64) {
   expect plan(plots, season) == slow_plan(plots, season)
 }
 
-fn expect_no_wasted_turn(seed: u64) {
-  (plots, season) = random_grove(seed)
+fn expect_no_wasted_turn(plots: [Plot], season: Season) {
   for at, turns in plan(plots, season) {
     for day, count in turns {
       if count == 0 { continue }
@@ -60,8 +59,23 @@ fn expect_no_wasted_turn(seed: u64) {
   }
 }
 
-test "every turn on the calendar saves oil" (seed: u64) { expect_no_wasted_turn(seed) }
-test "a grove that once kept a needless turn" { expect_no_wasted_turn(18446744073709551615) }
+test "every turn on the calendar saves oil" (seed: u64) {
+  (plots, season) = random_grove(seed)
+  expect_no_wasted_turn(plots, season)
+}
+
+const needless_grove: [u8] = embed "samples/needless_turn.json"
+const needless_weather: [u8] = embed "samples/needless_turn.csv"
+
+test "a grove that once kept a needless turn" {
+  (grove_json, weather_csv) = (needless_grove.utf8_lossy(), needless_weather.utf8_lossy())
+  plots = grove.parse(grove_json).plots
+  season = season_of(grove_json, weather_csv)
+  expect_no_wasted_turn(plots, season)
+
+  // The needless turn was the third plot's, on the 11th.
+  expect plan(plots, season)[2] == turns_on([8, 8, 8])[..18]
+}
 
 test "a turn that later ones make needless goes back to the ration" {
   // Here a turn lasts ten days. The best first one straddles two stages, and the next two cover it.
