@@ -1,4 +1,5 @@
 import ./fixtures { dry_season, dry_weather, season_of, small_grove, small_plot, turns_on }
+import ./model { random_grove, slow_days }
 
 test "a turn is shallower on a larger plot" {
   expect turn_depth(small_plot(), dry_season().water) == 30_000
@@ -30,4 +31,31 @@ test "the coefficients scale the day's ET0" {
   plot = Plot { ..small_plot(), crop_coefficient: 0.6, evaporation_coefficient: 0.25 }
   first = daily(plot, dry_season(), turns_on([]))[0]
   expect first.uptake == 6_000 and first.evaporation == 2_500
+}
+
+// A day of a generated season.
+type Date = Int where 1 <= it <= 18
+
+test "each day's amounts match the formulas in floating point" (seed: u64, dates: List<Date>) {
+  (plots, season) = random_grove(seed)
+  turns = turns_on(dates.map(date => Int(date)))[..season.days.size]
+
+  // Each turn, and each of a day's steps, rounds away up to 0.001 mm.
+  allowed_mm = 0.05 + 0.001 * F64(dates.size)
+  for plot in plots {
+    slow = slow_days(plot, season, turns)
+    for day, entry in daily(plot, season, turns) {
+      for (micrometres, mm) in [
+        (entry.start, slow[day].start),
+        (entry.irrigation, slow[day].irrigation),
+        (entry.evaporation, slow[day].evaporation),
+        (entry.uptake, slow[day].uptake),
+        (entry.drainage, slow[day].drainage),
+        (entry.end, slow[day].end),
+        (entry.demand, slow[day].demand),
+      ] {
+        expect (F64(micrometres) / 1000.0 - mm).abs() < allowed_mm
+      }
+    }
+  }
 }

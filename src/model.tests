@@ -12,22 +12,49 @@ fn date(day: Int) -> time.Date { time.Date.from_day_number(21_000 + day) }
 
 fn random_fraction(edit rng: random.Rng) -> Fraction { Fraction.units(rng.below(11) * 100) }
 
-fn random_plot(edit rng: random.Rng) -> Plot {
+// Returns a number below `limit`. Half of them are multiples of `step`, so that depths meet at the
+// same boundary and savings tie.
+fn often_round(edit rng: random.Rng, limit: Int, step: Int) -> Int {
+  if rng.below(2) == 0 { rng.below(limit / step) * step } else { rng.below(limit) }
+}
+
+fn random_plot(edit rng: random.Rng, name: Str) -> Plot {
   layers = List.filled_by(1 + rng.below(3), _ => Layer {
-    thickness_cm: soil.Centimetres(5 + rng.below(20)),
-    field_capacity_pct: soil.Percent(20 + rng.below(15)),
-    wilting_point_pct: soil.Percent(5 + rng.below(10)),
-    moisture_pct: soil.Percent(5 + rng.below(30)),
+    thickness_cm: soil.Centimetres.units(50 + often_round(edit rng, 200, 10)),
+    field_capacity_pct: soil.Percent.units(2000 + often_round(edit rng, 1500, 100)),
+    wilting_point_pct: soil.Percent.units(500 + often_round(edit rng, 1000, 100)),
+    moisture_pct: soil.Percent.units(500 + often_round(edit rng, 3000, 100)),
   })
 
+  // The roots end at the bottom of this layer, or anywhere above that.
+  bottom_mm = layers[..1 + rng.below(layers.size)].sum(layer => layer.thickness_cm.units)
+  root_mm = if rng.below(3) == 0 { bottom_mm } else { 1 + rng.below(bottom_mm) }
   Plot {
-    name: "plot",
-    hectares: grove.Hectares(1 + rng.below(3)),
-    oil_litres: grove.Litres(500 * rng.below(4)),
-    root_depth_cm: layers[..1 + rng.below(layers.size)].sum(layer => layer.thickness_cm),
+    name,
+    hectares: grove.Hectares.units(10_000 + often_round(edit rng, 30_000, 10_000)),
+    oil_litres: grove.Litres.units(often_round(edit rng, 2_000_000, 500_000)),
+    root_depth_cm: soil.Centimetres.units(root_mm),
     layers,
-    evaporation_coefficient: grove.Coefficient.units(rng.below(1000)),
+    crop_coefficient: grove.Coefficient.units(often_round(edit rng, 2001, 100)),
+    evaporation_coefficient: grove.Coefficient.units(often_round(edit rng, 2001, 100)),
   }
+}
+
+// The names come in any order. Some plots differ from the one before only in name, and so tie.
+fn random_plots(edit rng: random.Rng) -> List<Plot> {
+  var names: List<Text> = ["Aïn Zitoun", "Koudia", "Oued"], plots = List<Plot>()
+  rng.shuffle(edit names)
+  for name in names[..1 + rng.below(3)] {
+    plot = if plots.last() is some(previous) and rng.below(6) == 0 {
+      Plot { ..previous, name }
+    } else {
+      random_plot(edit rng, name)
+    }
+
+    plots.push(plot)
+  }
+
+  plots
 }
 
 // Returns up to three plots with thin soil, in a season so short and dry that turns compete.
@@ -55,7 +82,25 @@ pub fn random_grove(seed: u64) -> (List<Plot>, Season) {
     turns_per_day: if rng.below(2) == 0 { none } else { 1 + rng.below(2) },
   }
 
-  (List.filled_by(1 + rng.below(3), _ => random_plot(edit rng)), Season.new(crop, water, forecast))
+  (random_plots(edit rng), Season.new(crop, water, forecast))
+}
+
+fn layer_bottoms_mm(plot: Plot) -> List<Int> {
+  List.filled_by(plot.layers.size, at => plot.layers[..at + 1].sum(one => one.thickness_cm.units))
+}
+
+test "the drawn groves have each kind of plot, under names that differ" {
+  groves = List.filled_by(100, seed => random_grove(u64(seed)).0)
+  expect groves.all(plots => Set.of(plots.map(plot => plot.name)).size == plots.size)
+  expect groves.any(plots => plots.size > 1 and plots[0].layers == plots[1].layers)
+
+  plots = groves.flat_map(some_plots => some_plots)
+  at_bottom = plots.count(plot => layer_bottoms_mm(plot).has(plot.root_depth_cm.units))
+  expect 20 < at_bottom < plots.size - 20
+  expect plots.any(plot => plot.root_depth_cm < 10) and plots.any(plot => plot.root_depth_cm > 40)
+  expect plots.any(plot => plot.crop_coefficient == 0)
+  expect plots.any(plot => plot.crop_coefficient > 1.5)
+  expect plots.any(plot => plot.oil_litres == 0)
 }
 
 fn grove_loss(plots: [Plot], season: Season, calendar: [List<Size>]) -> Int {
@@ -105,7 +150,7 @@ pub fn slow_plan(plots: [Plot], season: Season) -> List<List<Size>> {
   calendar
 }
 
-// A bucket of soil for `slow_loss`, in mm.
+// A bucket of soil for `slow_days`, in mm.
 type Bucket { bottom: Int, water: F64, full: F64, wilting: F64 }
 
 // Takes water from the buckets above `depth_mm`, and returns how much.
@@ -126,8 +171,20 @@ fn slow_draw(edit buckets: List<Bucket>, depth_mm: Int, easy: F64, demand: F64) 
   taken
 }
 
-// Returns the part of a plot's oil that is lost, by the textbook's formulas in floating point.
-pub fn slow_loss(plot: Plot, season: Season, turns: [Size]) -> F64 {
+// One plot's day, in mm.
+pub data SlowDay {
+  date: time.Date,
+  start: F64,
+  irrigation: F64,
+  evaporation: F64,
+  uptake: F64,
+  drainage: F64,
+  end: F64,
+  demand: F64,
+}
+
+// Steps a plot through the season by the textbook's formulas, in floating point.
+pub fn slow_days(plot: Plot, season: Season, turns: [Size]) -> List<SlowDay> {
   root_mm = plot.root_depth_cm.units
   var buckets = List<Bucket>(), depth = 0
   for layer in plot.layers {
@@ -146,9 +203,11 @@ pub fn slow_loss(plot: Plot, season: Season, turns: [Size]) -> F64 {
   }
 
   turn_mm = F64(season.water.turn_m3) / F64(plot.hectares) / 10.0
-  var drunk = List<(time.Date, F64, F64)>()
+  var days = List<SlowDay>()
   for at, day in season.days {
-    var inflow = F64(day.rain) / 1000.0 + F64(turns[at]) * turn_mm
+    start = buckets.sum(bucket => bucket.water)
+    irrigation = F64(turns[at]) * turn_mm
+    var inflow = F64(day.rain) / 1000.0 + irrigation
     for edit bucket in buckets {
       kept = min(inflow, bucket.full - bucket.water)
       bucket.water += kept
@@ -158,14 +217,32 @@ pub fn slow_loss(plot: Plot, season: Season, turns: [Size]) -> F64 {
     et0 = F64(day.et0) / 1000.0
     demand = et0 * F64(plot.crop_coefficient)
     uptake = slow_draw(edit buckets, root_mm, F64(season.crop.depletion_fraction), demand)
-    _ = slow_draw(edit buckets, 100, 0.4, et0 * F64(plot.evaporation_coefficient))
-    drunk.push((day.date, uptake, demand))
+    evaporation = slow_draw(edit buckets, 100, 0.4, et0 * F64(plot.evaporation_coefficient))
+    end = buckets.sum(bucket => bucket.water)
+    days.push(SlowDay {
+      date: day.date,
+      start,
+      irrigation,
+      evaporation,
+      uptake,
+      drainage: inflow,
+      end,
+      demand,
+    })
   }
 
+  days
+}
+
+// Returns the part of a plot's oil that is lost.
+pub fn slow_loss(plot: Plot, season: Season, turns: [Size]) -> F64 {
+  all_days = slow_days(plot, season, turns)
   var kept = 1.0
   for period in [season.crop.flowering, season.crop.pit_hardening, season.crop.oil_formation] {
-    days = drunk.filter(day => period.from <= day.0 <= period.to)
-    kept *= 1.0 - F64(period.sensitivity) * (1.0 - days.sum(day => day.1) / days.sum(day => day.2))
+    days = all_days.filter(day => period.from <= day.date <= period.to)
+    demand = days.sum(day => day.demand)
+    if demand == 0.0 { continue }
+    kept *= 1.0 - F64(period.sensitivity) * (1.0 - days.sum(day => day.uptake) / demand)
   }
 
   1.0 - kept

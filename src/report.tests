@@ -23,13 +23,18 @@ fn number(cell: Str) -> F64 {
   cell.trim_prefix("<").to_float() else panic("not a number: {cell}")
 }
 
+// Columns are at least two spaces apart, and a cell may have single ones.
+fn cells_of(row: Str) -> List<Text> {
+  row.split_text("  ").map(cell => "{cell.trim()}").filter(cell => not cell.is_empty())
+}
+
 test "each printed ledger balances within its rounding" (seed: u64) {
   (plots, season) = random_grove(seed)
   shown = ledgers(plots, season, schedule.plan(plots, season))
   rows = shown.lines()
   expect rows.size == 2 + plots.size
   for row in rows[2..] {
-    cells = row.words().list()
+    cells = cells_of(row)
     mm = cells[1..].map(cell => number(cell))
 
     // Rounding moves a cell by up to 0.05 mm, and "<0.1" is read here as 0.1.
@@ -38,16 +43,18 @@ test "each printed ledger balances within its rounding" (seed: u64) {
   }
 }
 
-test "the printed calendar has every turn, on water days only" (seed: u64) {
+test "the printed calendar has every turn, for its own plot and on water days only" (seed: u64) {
   (plots, season) = random_grove(seed)
   calendar = schedule.plan(plots, season)
   shown = watering(plots, season, calendar)
-  var printed = 0.0
+  var printed = plots.map(_ => schedule.no_turns(season))
   for row in shown.lines()[2..] {
-    cells = row.words().list()
+    cells = cells_of(row)
     expect season.water.days.any(date => "{date}" == cells[0])
-    printed += number(cells[cells.size - 3])
+    day = season.days.find_where(day => "{day.date}" == cells[0]) else panic("no such day: {row}")
+    plot = plots.find_where(plot => plot.name == cells[2]) else panic("no such plot: {row}")
+    printed[plot][day] += cells[3].to_int() else panic("not a whole number of turns: {row}")
   }
 
-  expect printed == F64(calendar.sum(turns => turns.sum()))
+  expect printed == calendar
 }
