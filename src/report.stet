@@ -16,9 +16,11 @@ fn one_place(thousandths: Int) -> Text {
 }
 
 fn percent(part: Int, whole: Int) -> Text {
-  if whole == 0 { return "0.0%" }
+  if part == 0 { return "0.0%" }
   share = part.mul_div(100_000, whole, :down) else panic("a part is no more than its whole")
-  "{one_place(share)}%"
+
+  // The division can round a small part down to nothing.
+  "{one_place(max(share, 1))}%"
 }
 
 // The first `word_columns` columns are words, and the rest are numbers.

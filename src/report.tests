@@ -6,6 +6,12 @@ expect [0, 1, 49, 50, 149, 150, 12_960].map(n => one_place(n))
 
 expect percent(123_499, 1_000_000) == "12.3%" and percent(0, 0) == "0.0%"
 
+test "a loss or a stress that would round away isn't shown as none" {
+  expect percent(each(1, 9, 10, 499), 1_000_000) == "<0.1%"
+  expect percent(1, 1_000_000_000_000) == "<0.1%"
+  expect percent(0, 1_000_000) == "0.0%" and percent(500, 1_000_000) == "0.1%"
+}
+
 test "says when turns are left unspent" {
   barren = Plot { ..small_plot(), oil_litres: 0 }
   shown = text([barren], dry_season(), [turns_on([])])
