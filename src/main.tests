@@ -1,5 +1,8 @@
 import server/scenarios { CommandResult, run_command, write_file }
 import ./fixtures { dry_weather, small_grove }
+import ./grove { Plot }
+import ./model { files_of, random_grove, slow_plan }
+import ./printed
 
 fn with_tool(scene: fn()) {
   scenarios.run(main, autostart: false, () => {
@@ -32,6 +35,73 @@ test "prints the calendar, the losses and the ledger" with scenarios {
 
   with_tool(() => {
     expect run_command("grove.json weather.csv") == CommandResult { stdout: expected }
+  })
+}
+
+// Oued is twice as large and as rich as Aïn, and its roots start with half the water.
+fn two_plot_grove() -> Text {
+  oued = """
+    }, \{
+    "name": "Oued", "hectares": 2, "oil_litres": 2000, "root_depth_cm": 50,
+    "crop_coefficient": 1, "evaporation_coefficient": 0,
+    "layers": [
+      \{"thickness_cm": 50, "field_capacity_pct": 30, "wilting_point_pct": 10, "moisture_pct": 20}
+    ]}]
+    """
+
+  small_grove.replace("}]", oued).replace(`"ration": 2`, `"ration": 3, "turns_per_day": 2`)
+}
+
+test "each plot has its own turns, loss and ledger" with scenarios {
+  // Aïn fills the 25th. Oued's turn cuts its stress at flowering from 50% to 35%, so it keeps
+  // 0.79 × 0.8 × 0.5 of its oil, and not 0.7 × 0.8 × 0.5.
+  expected = """
+    Season  2027-05-01 to 2027-05-30
+    Turns   3 of 3 spent
+    Loss    1728.0 of 3000.0 litres (57.6%)
+    Saved   312.0 litres, against not watering
+
+    Watering calendar
+    Date        Stage          Plot  Turns    mm  Litres lost if one is missed
+    2027-05-05  Flowering      Oued      1  15.0                          72.0
+    2027-05-25  Oil formation  Aïn       2  60.0                         120.0
+
+    Stress in each stage, and expected loss of oil
+    Plot  Turns  Flowering  Pit hardening  Oil formation   Loss  Litres lost  Lost if unwatered
+    Aïn       2       0.0%         100.0%          40.0%  36.0%        360.0              600.0
+    Oued      1      35.0%         100.0%         100.0%  68.4%       1368.0             1440.0
+
+    Water ledger, in mm
+    Plot  Start  + Rain  + Turns  - Evaporation  - Uptake  - Drainage  = End
+    Aïn   150.0     0.0     60.0            0.0     160.0         0.0   50.0
+    Oued  100.0     0.0     15.0            0.0      65.0         0.0   50.0
+
+    """
+
+  with_tool(() => {
+    write_file("two.json", two_plot_grove())
+    expect run_command("two.json weather.csv") == CommandResult { stdout: expected }
+  })
+}
+
+// Writes the grove's files, and returns what the command prints for them.
+fn output_for(plots: [Plot], season: Season, options: Str = "") -> Text {
+  (grove_json, weather_csv) = files_of(plots, season)
+  write_file("drawn.json", grove_json)
+  write_file("drawn.csv", weather_csv)
+  outcome = run_command("drawn.json drawn.csv {options}")
+  expect outcome.exit_code == 0 and outcome.stderr.is_empty()
+  outcome.stdout
+}
+
+test "the printed losses are those of the printed calendar" (seed: u64) with scenarios {
+  (plots, season) = random_grove(seed)
+  with_tool(() => {
+    shown = output_for(plots, season)
+    expect printed.calendar_in(shown, plots, season) == slow_plan(plots, season)
+    printed.expect_turns_add_up(shown, plots, season)
+    printed.expect_losses_of_calendar(shown, plots, season)
+    printed.expect_summary_of_calendar(shown, plots, season)
   })
 }
 

@@ -1,7 +1,8 @@
 // Generated groves, and slow versions of the planner and the soil to compare the real ones with.
+import json
 import random
 import time
-import ./grove { Crop, Period, Plot, Supply }
+import ./grove { Crop, Grove, Period, Plot, Supply }
 import ./harvest { loss }
 import ./season { Season }
 import ./soil { Layer }
@@ -83,6 +84,16 @@ pub fn random_grove(seed: u64) -> (List<Plot>, Season) {
   }
 
   (random_plots(edit rng), Season.new(crop, water, forecast))
+}
+
+// Returns the two files that describe a grove: its JSON, and its weather's CSV.
+pub fn files_of(plots: [Plot], season: Season) -> (Text, Text) {
+  var weather_csv = "date,rain_mm,et0_mm\n"
+  for day in season.days {
+    weather_csv.add("{day.date},{F64(day.rain) / 1000.0},{F64(day.et0) / 1000.0}\n")
+  }
+
+  (json.encode(Grove { water: season.water, crop: season.crop, plots: copy plots }), weather_csv)
 }
 
 fn layer_bottoms_mm(plot: Plot) -> List<Int> {

@@ -1,5 +1,6 @@
 import ./fixtures { dry_season, small_plot, turns_on }
 import ./model { random_grove }
+import ./printed { cells_of }
 
 expect [0, 1, 49, 50, 149, 150, 12_960].map(n => one_place(n))
   == ["0.0", "<0.1", "<0.1", "0.1", "0.1", "0.2", "13.0"]
@@ -19,6 +20,13 @@ test "says when turns are left unspent" {
   expect shown.contains("Watering calendar\nNo turns.\n")
 }
 
+test "says when turns are left because the days that need them are full" {
+  var season = dry_season()
+  season.water.turns_per_day = 0
+  expect text([small_plot()], season, [turns_on([])])
+    .contains("0 of 2 spent, and 2 left because no turn saves oil on a day that has room\n")
+}
+
 test "a plot's name can't break the table or control the terminal" {
   plot = Plot { ..small_plot(), name: "a\nb\u{1b}[2J" }
   shown = text([plot], dry_season(), [turns_on([25])])
@@ -27,11 +35,6 @@ test "a plot's name can't break the table or control the terminal" {
 
 fn number(cell: Str) -> F64 {
   cell.trim_prefix("<").to_float() else panic("not a number: {cell}")
-}
-
-// Columns are at least two spaces apart, and a cell may have single ones.
-fn cells_of(row: Str) -> List<Text> {
-  row.split_text("  ").map(cell => "{cell.trim()}").filter(cell => not cell.is_empty())
 }
 
 test "each printed ledger balances within its rounding" (seed: u64) {

@@ -1,0 +1,118 @@
+// Reads what the command prints, and checks NOTES.md's rules on that. It is given no calendar, so
+// every figure is held to the turns that were printed.
+import ./grove { Plot, Stage }
+import ./harvest
+import ./ledger
+import ./season { Season }
+
+// Each plot's number of turns on each day.
+pub type Calendar = List<List<Size>>
+
+// Columns are at least two spaces apart, and a cell may have single ones.
+pub fn cells_of(row: Str) -> List<Text> {
+  row.split_text("  ").map(cell => "{cell.trim()}").filter(cell => not cell.is_empty())
+}
+
+// Returns the rows below a table's title and header.
+fn table_of(report: Str, title: Str) -> List<List<Text>> {
+  section = report.split_text("\n\n").first_where(part => part.starts_with(title))
+    else panic("the report has no {title}")
+  section.lines()[2..].map(row => cells_of(row))
+}
+
+fn number(cell: Str) -> F64 { cell.to_float() else panic("not a number: {cell}") }
+
+fn expect_rounded(cell: Str, exact: F64) {
+  match cell {
+    "0.0" => expect exact == 0.0
+    "<0.1" => expect 0.0 < exact < 0.05
+    else => expect (number(cell) - exact).abs() < 0.050_001
+  }
+}
+
+// The model counts thousandths of a litre, and of a millimetre.
+fn expect_amount(cell: Str, thousandths: Int) { expect_rounded(cell, F64(thousandths) / 1000.0) }
+
+fn expect_percent(cell: Str, part: Int, whole: Int) {
+  expect cell.ends_with("%")
+  expect_rounded(cell.trim_suffix("%"), if whole == 0 { 0.0 } else { F64(100 * part) / F64(whole) })
+}
+
+fn unwatered_loss(plot: Plot, season: Season) -> Int {
+  harvest.loss(plot, season, season.days.map(_ => Size(0)))
+}
+
+pub fn calendar_in(report: Str, plots: [Plot], season: Season) -> Calendar {
+  var calendar = plots.map(_ => season.days.map(_ => Size(0)))
+  for cells in table_of(report, "Watering calendar") {
+    day = season.days.find_where(day => "{day.date}" == cells[0]) else panic("no day {cells[0]}")
+    plot = plots.find_where(plot => plot.name == cells[2]) else panic("no plot {cells[2]}")
+    calendar[plot][day] += cells[3].to_int() else panic("{cells[3]} isn't a whole number of turns")
+  }
+
+  calendar
+}
+
+// Checks the order of the calendar's rows, and what each says of its turns.
+pub fn expect_turns_add_up(report: Str, plots: [Plot], season: Season) {
+  calendar = calendar_in(report, plots, season)
+  var rows = table_of(report, "Watering calendar").reversed()
+  for day_at, day in season.days {
+    for plot_at, plot in plots {
+      turns = calendar[plot_at]
+      if turns[day_at] == 0 { continue }
+      some([date, stage, name, _, mm, cost]) = rows.pop() else panic("a row lacks a cell")
+      expect date == "{day.date}" and stage == (day.stage?.title else "-") and name == plot.name
+      expect_amount(mm, ledger.daily(plot, season, turns)[day_at].irrigation)
+
+      var fewer = copy turns
+      fewer[day_at] -= 1
+      expect_amount(cost, harvest.loss(plot, season, fewer) - harvest.loss(plot, season, turns))
+      expect cost != "0.0"
+    }
+  }
+
+  expect rows.is_empty()
+}
+
+// Rule 6, for each plot.
+pub fn expect_losses_of_calendar(report: Str, plots: [Plot], season: Season) {
+  calendar = calendar_in(report, plots, season)
+  rows = table_of(report, "Stress in each stage")
+  expect rows.size == plots.size
+  for at, plot in plots {
+    [name, turns, _, _, _, share, litres, unwatered] = rows[at] else panic("a row lacks a cell")
+    expect name == plot.name and turns == "{calendar[at].sum()}"
+
+    entries = ledger.daily(plot, season, calendar[at])
+    for stage in Stage.all {
+      stress = harvest.stress_in(stage, season, entries)
+      expect_percent(rows[at][2 + Int(stage)], stress, harvest.full_stress)
+    }
+
+    loss = harvest.loss(plot, season, calendar[at])
+    expect_percent(share, loss, plot.oil_litres.units)
+    expect_amount(litres, loss)
+    expect_amount(unwatered, unwatered_loss(plot, season))
+  }
+}
+
+// Rule 6, for the whole grove.
+pub fn expect_summary_of_calendar(report: Str, plots: [Plot], season: Season) {
+  calendar = calendar_in(report, plots, season)
+  lines = report.lines()
+  spent = calendar.sum(turns => turns.sum())
+  left = season.water.ration - spent
+  expect lines[1].starts_with("Turns   {spent} of {season.water.ration} spent")
+  expect if left == 0 { lines[1].ends_with("spent") } else { lines[1].contains(" {left} left ") }
+
+  loss = List.filled_by(plots.size, at => harvest.loss(plots[at], season, calendar[at])).sum()
+  crop = plots.sum(plot => plot.oil_litres.units)
+  ["Loss", lost, "of", whole, "litres", share] = lines[2].words().list() else panic("{lines[2]}")
+  expect_amount(lost, loss)
+  expect_amount(whole, crop)
+  expect_percent(share.trim_prefix("(").trim_suffix(")"), loss, crop)
+
+  ["Saved", saved, ..] = lines[3].words().list() else panic("{lines[3]}")
+  expect_amount(saved, plots.sum(plot => unwatered_loss(plot, season)) - loss)
+}
