@@ -105,6 +105,26 @@ test "the printed losses are those of the printed calendar" (seed: u64) with sce
   })
 }
 
+test "the printed ledgers are those of the printed calendar" (seed: u64) with scenarios {
+  (plots, season) = random_grove(seed)
+  with_tool(() => {
+    shown = output_for(plots, season)
+    printed.expect_ledgers_of_calendar(shown, plots, season)
+    printed.expect_diary_of_calendar(output_for(plots, season, "--daily"), shown, plots, season)
+  })
+}
+
+test "--daily steps each plot with its own turns" with scenarios {
+  with_tool(() => {
+    write_file("two.json", two_plot_grove())
+    output = run_command("two.json weather.csv --daily").stdout
+    expect output.lines()[1..].filter(row => row.split(',').get(3) != "0") == [
+      "Aïn,2027-05-25,oil_formation,2,50.000,0.000,60.000,0.000,10.000,0.000,100.000,0.0000",
+      "Oued,2027-05-05,flowering,1,60.000,0.000,15.000,0.000,10.000,0.000,65.000,0.0000",
+    ]
+  })
+}
+
 test "--daily prints a row for each day" with scenarios {
   with_tool(() => {
     output = run_command("grove.json weather.csv --daily").stdout

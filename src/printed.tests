@@ -1,8 +1,9 @@
 // Reads what the command prints, and checks NOTES.md's rules on that. It is given no calendar, so
 // every figure is held to the turns that were printed.
+import csv
 import ./grove { Plot, Stage }
 import ./harvest
-import ./ledger
+import ./ledger { Ledger }
 import ./season { Season }
 
 // Each plot's number of turns on each day.
@@ -115,4 +116,95 @@ pub fn expect_summary_of_calendar(report: Str, plots: [Plot], season: Season) {
 
   ["Saved", saved, ..] = lines[3].words().list() else panic("{lines[3]}")
   expect_amount(saved, plots.sum(plot => unwatered_loss(plot, season)) - loss)
+}
+
+// The terms of the balance, in the order of the printed headers. This doesn't call `amounts`, which
+// is one of the things being checked.
+fn terms_of(entry: Ledger) -> List<Int> {
+  [
+    entry.start,
+    entry.rain,
+    entry.irrigation,
+    entry.evaporation,
+    entry.uptake,
+    entry.drainage,
+    entry.end,
+  ]
+}
+
+// Rule 5. A ledger for the wrong turns balances too, so this ties each to its plot's printed turns.
+pub fn expect_ledgers_of_calendar(report: Str, plots: [Plot], season: Season) {
+  calendar = calendar_in(report, plots, season)
+  rows = table_of(report, "Water ledger")
+  expect rows.size == plots.size
+  for at, plot in plots {
+    expect rows[at].size == 8 and rows[at][0] == plot.name
+
+    days = ledger.daily(plot, season, calendar[at]).map(entry => terms_of(entry))
+    expect_amount(rows[at][1], days[0][0])
+    for term in 1..=5 {
+      expect_amount(rows[at][1 + term], days.sum(terms => terms[term]))
+    }
+
+    expect_amount(rows[at][7], days[days.size - 1][6])
+
+    // Ten cubic metres on a hectare are a millimetre, and a turn's depth is rounded to 0.001 mm.
+    turns = F64(calendar[at].sum())
+    mm = turns * F64(season.water.turn_m3) / F64(plot.hectares) / 10.0
+    expect (number(rows[at][3]) - mm).abs() < 0.050_001 + 0.001 * turns
+  }
+}
+
+type Millimetres = Decimal(3)
+
+data DailyRow {
+  plot: Text,
+  date: Text,
+  stage: Text?,
+  turns: Size,
+  start_mm: Millimetres,
+  rain_mm: Millimetres,
+  irrigation_mm: Millimetres,
+  evaporation_mm: Millimetres,
+  uptake_mm: Millimetres,
+  drainage_mm: Millimetres,
+  end_mm: Millimetres,
+  stress_pct: F64,
+}
+
+DailyRow is csv.Csv
+
+// Rule 5, for the output of --daily. Its turns have to be those of the report.
+pub fn expect_diary_of_calendar(diary: Str, report: Str, plots: [Plot], season: Season) {
+  calendar = calendar_in(report, plots, season)
+  var reader = csv.named_reader(diary, ',')
+  for at, plot in plots {
+    entries = ledger.daily(plot, season, calendar[at])
+    for day_at, day in season.days {
+      expect reader.next()
+      row = reader.decode<DailyRow>()
+      expect row.plot == plot.name and row.date == "{day.date}"
+      expect (row.stage else "") == (day.stage?.name else "")
+      expect row.turns == calendar[at][day_at]
+      expect row.start_mm + row.rain_mm + row.irrigation_mm
+        == row.evaporation_mm + row.uptake_mm + row.drainage_mm + row.end_mm
+
+      entry = entries[day_at]
+      amounts = [
+        row.start_mm,
+        row.rain_mm,
+        row.irrigation_mm,
+        row.evaporation_mm,
+        row.uptake_mm,
+        row.drainage_mm,
+        row.end_mm,
+      ]
+      expect amounts.map(mm => mm.units) == terms_of(entry)
+
+      met = if entry.demand == 0 { 1.0 } else { F64(entry.uptake) / F64(entry.demand) }
+      expect (row.stress_pct - 100.0 * (1.0 - met)).abs() < 0.000_101
+    }
+  }
+
+  expect not reader.next()
 }
