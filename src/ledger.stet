@@ -20,12 +20,27 @@ pub type Ledger {
 
 // Returns the terms of the balance, in the order that reports show them.
 pub fn Ledger.amounts(self) -> List<Water> {
+  claim result.size == 7 and result[0] == @start and result[6] == @end
+  claim result[1] == @rain and result[2] == @irrigation
+  claim result[3] == @evaporation and result[4] == @uptake and result[5] == @drainage
+
   [@start, @rain, @irrigation, @evaporation, @uptake, @drainage, @end]
 }
 
 // A litre on a square metre is a millimetre. The units here are litres and square metres.
 pub fn turn_depth(plot: Plot, water: Supply) -> Water {
+  // Spread over the plot, the depth holds the turn's water, to within a micrometre.
+  claim result * plot.hectares.units <= water.turn_m3.units * 1000
+  claim (result + 1) * plot.hectares.units > water.turn_m3.units * 1000
+
   water.turn_m3.units * 1000 / plot.hectares.units
+}
+
+// Whether the trees and the air each took no more than their coefficient allows that day.
+spec fn is_within_demand(entry: Ledger, plot: Plot, day: Day) -> Bool {
+  entry.demand == day.et0 * plot.crop_coefficient.units / 1000
+    and entry.uptake <= entry.demand
+    and entry.evaporation * 1000 <= day.et0 * plot.evaporation_coefficient.units
 }
 
 // Rain and turns arrive in the morning, so they count on their own day. The roots drink before the
@@ -33,6 +48,7 @@ pub fn turn_depth(plot: Plot, water: Supply) -> Water {
 fn pass_day(edit ground: Soil, plot: Plot, day: Day, irrigation: Water, easy: Fraction) -> Ledger {
   claim result.start == (old ground).total() and result.end == ground.total()
   claim result.rain == day.rain and result.irrigation == irrigation
+  claim is_within_demand(result, plot, day)
 
   start = ground.stored()
   drainage = ground.soak(day.rain + irrigation)
@@ -47,7 +63,12 @@ fn pass_day(edit ground: Soil, plot: Plot, day: Day, irrigation: Water, easy: Fr
 pub fn daily(plot: Plot, season: Season, turns: [Size]) -> List<Ledger> {
   require turns.size == season.days.size
   claim result.size == season.days.size
+  claim if result.size > 0 {
+    result[0].start == Soil.new(plot.layers, plot.root_depth_cm).total()
+  }
+
   claim every day in 1..result.size { result[day].start == result[day - 1].end }
+  claim every day, entry in result { is_within_demand(entry, plot, season.days[day]) }
   claim every day, entry in result {
     entry.rain == season.days[day].rain
       and entry.irrigation == turns[day] * turn_depth(plot, season.water)
@@ -55,7 +76,10 @@ pub fn daily(plot: Plot, season: Season, turns: [Size]) -> List<Ledger> {
 
   depth = turn_depth(plot, season.water)
   var ground = Soil.new(plot.layers, plot.root_depth_cm), entries = List<Ledger>()
+  spec first_morning = ground.total()
   for at, day in season.days {
+    invariant first_morning == if at == 0 { ground.total() } else { entries[0].start }
+
     entries.push(
       pass_day(edit ground, plot, day, turns[at] * depth, season.crop.depletion_fraction)
     )
@@ -71,6 +95,9 @@ pub fn total(entries: [Ledger]) -> Ledger {
   claim result.start == entries[0].start and result.end == entries[entries.size - 1].end
   claim result.rain == entries.sum(entry => entry.rain)
   claim result.irrigation == entries.sum(entry => entry.irrigation)
+  claim result.evaporation == entries.sum(entry => entry.evaporation)
+  claim result.uptake == entries.sum(entry => entry.uptake)
+  claim result.drainage == entries.sum(entry => entry.drainage)
 
   var sum = Ledger { start: entries[0].start, end: entries[0].start }
   for entry in entries {

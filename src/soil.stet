@@ -36,6 +36,12 @@ fn Slice.within_reach(self, sink: Sink, held: Water) -> Water {
   if is_reached { max(held - @wilting, 0) } else { 0 }
 }
 
+// Whether the sink may bring this slice's water down to `left`.
+spec fn Slice.may_leave(self, sink: Sink, left: Int) -> Bool {
+  is_reached = if sink is :air { @is_surface } else { @is_rooted }
+  left == @water or (is_reached and @wilting <= left < @water)
+}
+
 pub type Soil { slices: List<Slice> }
 
 fn water_in(thickness_mm: Size, moisture: Percent) -> Water { thickness_mm * moisture.units / 10 }
@@ -73,6 +79,13 @@ pub spec fn Soil.total(self) -> Int { @slices.sum(slice => slice.water) }
 pub fn Soil.soak(edit self, inflow: Water) -> Water {
   claim @total() == (old self).total() + inflow - result
 
+  // No slice is left above field capacity. Unless one began above it, nothing drains while one has
+  // room.
+  claim every slice in @slices { slice.water <= slice.capacity }
+  claim if result > 0 and (old @slices).all(slice => slice.water <= slice.capacity) {
+    every slice in @slices { slice.water == slice.capacity }
+  }
+
   var passing = inflow
   for edit slice in @slices {
     held = slice.water + passing
@@ -86,6 +99,7 @@ pub fn Soil.soak(edit self, inflow: Water) -> Water {
 // Returns how much of `demand` evaporates.
 pub fn Soil.evaporate(edit self, demand: Water) -> Water {
   claim @total() == (old self).total() - result
+  claim result <= demand
 
   @draw(:air, demand, easily_evaporated)
 }
@@ -103,6 +117,10 @@ fn Soil.draw(edit self, sink: Sink, demand: Water, easy: Fraction) -> Water {
   claim @total() == (old self).total() - result
   claim result <= demand
 
+  // No water is taken from below the wilting point, or from a depth that the sink doesn't reach.
+  claim @slices.size == (old @slices).size
+  claim every at, slice in old @slices { slice.may_leave(sink, @slices[at].water) }
+
   var available = @slices.sum(slice => slice.within_reach(sink, slice.water))
   when_full = @slices.sum(slice => slice.within_reach(sink, slice.capacity))
   threshold = when_full - fraction_of(when_full, easy)
@@ -112,6 +130,9 @@ fn Soil.draw(edit self, sink: Sink, demand: Water, easy: Fraction) -> Water {
   var taken = 0
   for at, edit slice in @slices {
     invariant available == (old @slices)[at..].sum(below => below.within_reach(sink, below.water))
+    invariant taken <= wanted
+    invariant every later in at..@slices.size { @slices[later] == (old @slices)[later] }
+    invariant every done in 0..at { (old @slices)[done].may_leave(sink, @slices[done].water) }
 
     here = slice.within_reach(sink, slice.water)
     if here == 0 { continue }
