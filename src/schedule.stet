@@ -11,7 +11,11 @@ pub type Turns = List<Size>
 // Both are positions, in the grove's plots and in the season's days.
 data Turn { plot: Size, day: Size }
 
-pub fn no_turns(season: Season) -> Turns { List.filled(season.days.size, 0) }
+pub fn no_turns(season: Season) -> Turns {
+  claim result.size == season.days.size and every count in result { count == 0 }
+
+  List.filled(season.days.size, 0)
+}
 
 fn with_turn(turns: [Size], day: Size) -> Turns {
   claim result.size == turns.size
@@ -37,13 +41,15 @@ fn without_turn(turns: [Size], day: Size) -> Turns {
 
 // Returns the oil that the plot would lose by missing one of its turns on this day.
 pub fn cost_of_missing(plot: Plot, season: Season, turns: [Size], day: Size) -> Int {
+  claim loss(plot, season, turns) + result == loss(plot, season, without_turn(turns, day))
+
   loss(plot, season, without_turn(turns, day)) - loss(plot, season, turns)
 }
 
 // Returns the first day with a turn that the plot could miss at no cost.
 fn needless_day(plot: Plot, season: Season, turns: [Size]) -> Size? {
   claim if result is some(day) {
-    day < turns.size and turns[day] > 0
+    day < turns.size and turns[day] > 0 and cost_of_missing(plot, season, turns, day) <= 0
   } else {
     wastes_nothing(plot, season, turns)
   }
@@ -99,6 +105,7 @@ type Planner {
 
 fn Planner.new(plots: [Plot], season: Season) -> Planner {
   claim result.plots == plots and result.season == season
+  claim every turns in result.calendar { turns == no_turns(season) }
 
   Planner {
     plots: copy plots,
@@ -117,13 +124,16 @@ fn Planner.has_room(self, day: Size) -> Bool {
 // Returns none if no turn saves anything. A tie goes to the earlier plot, and then the earlier day.
 fn Planner.best_turn(self) -> Turn? {
   claim @is_candidate(result) and @saves_at_most(@saving_of(result), @plots.size)
+  claim @beats_earlier(result)
 
   var best: Turn? = none, most = 0
   for plot, by_day in @savings {
     invariant @is_candidate(best) and most == @saving_of(best) and @saves_at_most(most, plot)
+    invariant @beats_earlier(best)
 
     for day, saving in by_day {
       invariant @is_candidate(best) and most == @saving_of(best) and @saves_at_most(most, plot)
+      invariant @beats_earlier(best)
       invariant every earlier in 0..day {
         if @has_room(earlier) { by_day[earlier] <= most }
       }
@@ -137,7 +147,20 @@ fn Planner.best_turn(self) -> Turn? {
 
 fn Planner.spend(edit self, turn: Turn) {
   proved require @spent < @season.water.ration and @is_best(turn)
+  proved require @wins_ties(turn)
+  claim terminates
   claim @plots == old @plots and @season == old @season
+
+  // The plot gets this turn and no other, and its loss falls by at least what the turn saves.
+  claim every at, turns in @calendar {
+    if at != turn.plot { turns == (old @calendar)[at] }
+  }
+
+  claim every day, count in @calendar[turn.plot] {
+    count <= (old @calendar)[turn.plot][day] + if day == turn.day { 1 } else { 0 }
+  }
+
+  claim @loss_of(turn.plot) <= (old self).loss_of(turn.plot) - (old self).saving_of(turn)
 
   @calendar[turn.plot][turn.day] += 1
   @spent_on[turn.day] += 1
@@ -146,6 +169,9 @@ fn Planner.spend(edit self, turn: Turn) {
   // Later turns can do all of an earlier one's work, and then it goes back to the ration. Planning
   // still ends, since spending a turn lowers the loss and taking one back never raises it.
   while needless_day(@plots[turn.plot], @season, @calendar[turn.plot]) is some(day) {
+    decreases @calendar[turn.plot].sum()
+    invariant @loss_of(turn.plot) <= (old self).loss_of(turn.plot) - (old self).saving_of(turn)
+
     @calendar[turn.plot][day] -= 1
     @spent_on[day] -= 1
     @spent -= 1
@@ -156,6 +182,7 @@ fn Planner.spend(edit self, turn: Turn) {
 
 // Returns each plot's turns.
 pub fn plan(plots: [Plot], season: Season) -> List<Turns> {
+  claim terminates
   claim result.size == plots.size and every turns in result { turns.size == season.days.size }
   claim result.sum(turns => turns.sum()) <= season.water.ration
   claim if season.water.turns_per_day is some(limit) {
@@ -173,10 +200,28 @@ pub fn plan(plots: [Plot], season: Season) -> List<Turns> {
     no_turn_saves_more(0, plots, season, result)
   }
 
+  // No plot is left worse off than if nobody had watered it.
+  claim every at, plot in plots {
+    loss(plot, season, result[at]) <= loss(plot, season, no_turns(season))
+  }
+
   var planner = Planner.new(plots, season)
+
+  // Each plot's loss stays under its ceiling, and every turn lowers one ceiling.
+  spec var ceilings = plots.map(plot => plot.oil_litres.units)
   while planner.spent < season.water.ration {
+    invariant ceilings.size == plots.size
+    invariant every at, ceiling in ceilings { 0 <= ceiling and planner.loss_of(at) <= ceiling }
+    invariant every at, plot in plots {
+      planner.loss_of(at) <= loss(plot, season, no_turns(season))
+    }
+
+    decreases ceilings.sum()
+
     turn = planner.best_turn() else break
     planner.spend(turn)
+    prove planner.loss_of(turn.plot) >= 0
+    spec ceilings[turn.plot] -= 1
   }
 
   planner.calendar

@@ -42,6 +42,20 @@ spec fn Planner.is_best(self, turn: Turn) -> Bool {
     and no_turn_saves_more(saved, @plots, @season, @calendar)
 }
 
+// Whether each open turn on an earlier plot, or earlier on this plot, would save less.
+spec fn Planner.wins_ties(self, turn: Turn) -> Bool {
+  saved = gain(@plots[turn.plot], @season, @calendar[turn.plot], turn.day)
+  every at in 0..=turn.plot {
+    every day in 0..@season.days.size {
+      if is_open(@season, @calendar, day) and (at < turn.plot or day < turn.day) {
+        gain(@plots[at], @season, @calendar[at], day) < saved
+      }
+    }
+  }
+}
+
+spec fn Planner.loss_of(self, plot: Size) -> Int { loss(@plots[plot], @season, @calendar[plot]) }
+
 // The rest describe the search of `savings`, in `best_turn`.
 spec fn Planner.is_candidate(self, choice: Turn?) -> Bool {
   turn = choice else return true
@@ -53,6 +67,13 @@ spec fn Planner.is_candidate(self, choice: Turn?) -> Bool {
 
 spec fn Planner.saving_of(self, choice: Turn?) -> Int {
   if choice is some(turn) { @savings[turn.plot][turn.day] } else { 0 }
+}
+
+spec fn Planner.beats_earlier(self, choice: Turn?) -> Bool {
+  turn = choice else return true
+  @saves_at_most(@saving_of(turn) - 1, turn.plot) and every day in 0..turn.day {
+    if @has_room(day) { @savings[turn.plot][day] < @saving_of(turn) }
+  }
 }
 
 // Whether no turn that has room, on the first `plot_count` plots, saves more than `most`.
