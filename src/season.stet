@@ -22,6 +22,28 @@ pub data Season { days: List<Day>, crop: Crop, water: Supply }
 
 // The season lasts as long as the weather, which must have no gaps.
 pub fn Season.new(crop: Crop, water: Supply, forecast: [Weather]) -> Season {
+  claim if succeeds {
+    result.crop == crop and result.water == water and result.days.size == forecast.size
+  }
+
+  claim if succeeds {
+    every at, day in result.days {
+      day.date == forecast[at].date
+        and day.rain == forecast[at].rain
+        and day.et0 == forecast[at].et0
+    }
+  }
+
+  claim if succeeds {
+    every day in result.days {
+      (day.stage == :flowering) == (crop.flowering.from <= day.date <= crop.flowering.to)
+        and (day.stage == :pit_hardening)
+          == (crop.pit_hardening.from <= day.date <= crop.pit_hardening.to)
+        and (day.stage == :oil_formation)
+          == (crop.oil_formation.from <= day.date <= crop.oil_formation.to)
+    }
+  }
+
   dates = Set.of(forecast.map(day => day.date))
   for stage in Stage.all {
     period = crop.period(stage)

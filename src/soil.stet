@@ -28,6 +28,8 @@ type Slice { water: Water, capacity: Water, wilting: Water, is_surface: Bool, is
 // point, but a shallow turn on soil that dry would save nothing by itself, and so a large plot
 // would never get its first one.
 fn Slice.within_reach(self, sink: Sink, held: Water) -> Water {
+  claim if @is_in_reach(sink) and held > @wilting { result + @wilting == held } else { result == 0 }
+
   is_reached = match sink {
     :air => @is_surface
     :roots => @is_rooted
@@ -36,10 +38,13 @@ fn Slice.within_reach(self, sink: Sink, held: Water) -> Water {
   if is_reached { max(held - @wilting, 0) } else { 0 }
 }
 
+spec fn Slice.is_in_reach(self, sink: Sink) -> Bool {
+  if sink is :air { @is_surface } else { @is_rooted }
+}
+
 // Whether the sink may bring this slice's water down to `left`.
 spec fn Slice.may_leave(self, sink: Sink, left: Int) -> Bool {
-  is_reached = if sink is :air { @is_surface } else { @is_rooted }
-  left == @water or (is_reached and @wilting <= left < @water)
+  left == @water or (@is_in_reach(sink) and @wilting <= left < @water)
 }
 
 pub type Soil { slices: List<Slice> }
@@ -96,10 +101,20 @@ pub fn Soil.soak(edit self, inflow: Water) -> Water {
   passing
 }
 
+// What the sink gets, by FAO-56: all that it asks until the `easy` part of its water is gone, then
+// a part that shrinks with the water, and never more than there is.
+spec fn Soil.yield_to(self, sink: Sink, demand: Int, easy: Fraction) -> Int {
+  there = @slices.sum(slice => slice.within_reach(sink, slice.water))
+  when_full = @slices.sum(slice => slice.within_reach(sink, slice.capacity))
+  hard = when_full - when_full * easy.units / 1000
+  min(there, if there < hard { demand * there / hard } else { demand })
+}
+
 // Returns how much of `demand` evaporates.
 pub fn Soil.evaporate(edit self, demand: Water) -> Water {
   claim @total() == (old self).total() - result
   claim result <= demand
+  claim result == (old self).yield_to(:air, demand, easily_evaporated)
 
   @draw(:air, demand, easily_evaporated)
 }
@@ -109,6 +124,7 @@ pub fn Soil.evaporate(edit self, demand: Water) -> Water {
 pub fn Soil.drink(edit self, demand: Water, easy: Fraction) -> Water {
   claim @total() == (old self).total() - result
   claim result <= demand
+  claim result == (old self).yield_to(:roots, demand, easy)
 
   @draw(:roots, demand, easy)
 }
@@ -116,6 +132,7 @@ pub fn Soil.drink(edit self, demand: Water, easy: Fraction) -> Water {
 fn Soil.draw(edit self, sink: Sink, demand: Water, easy: Fraction) -> Water {
   claim @total() == (old self).total() - result
   claim result <= demand
+  claim result == (old self).yield_to(sink, demand, easy)
 
   // No water is taken from below the wilting point, or from a depth that the sink doesn't reach.
   claim @slices.size == (old @slices).size
@@ -128,9 +145,11 @@ fn Soil.draw(edit self, sink: Sink, demand: Water, easy: Fraction) -> Water {
 
   // Each slice gives in proportion to what it has, and the rounding falls to those below it.
   var taken = 0
+  spec due = min(wanted, available)
   for at, edit slice in @slices {
     invariant available == (old @slices)[at..].sum(below => below.within_reach(sink, below.water))
     invariant taken <= wanted
+    invariant taken + min(wanted - taken, available) == due
     invariant every later in at..@slices.size { @slices[later] == (old @slices)[later] }
     invariant every done in 0..at { (old @slices)[done].may_leave(sink, @slices[done].water) }
 

@@ -33,6 +33,12 @@ fn to_water(mm: F64) -> Water {
 
 // Returns at least one day, and the days follow each other with no gap.
 pub fn parse(text: Str) -> List<Weather> {
+  claim if succeeds {
+    not result.is_empty() and every at in 1..result.size {
+      time.days_between(result[at - 1].date, result[at].date) == 1
+    }
+  }
+
   var reader = csv.named_reader(text, ','), days = List<Weather>()
   reader.rename_columns(name => name.trim().lower_ascii())
   while reader.next() {
