@@ -1,4 +1,6 @@
 // Writes the calendar, and what it means for each plot, for a person to read.
+part report_terms
+
 import unicode { Align }
 import ./grove { Plot, Stage }
 import ./harvest { full_stress }
@@ -10,12 +12,15 @@ import ./season { Season }
 // so that a turn never seems to save nothing.
 fn one_place(thousandths: Int) -> Text {
   require thousandths >= 0
+  claim is_rounded(result, thousandths)
 
   tenths = (thousandths + 50) / 100
   if tenths == 0 and thousandths > 0 { "<0.1" } else { "{tenths / 10}.{tenths % 10}" }
 }
 
 fn percent(part: Int, whole: Int) -> Text {
+  claim (result == "0.0%") == (part == 0)
+
   if part == 0 { return "0.0%" }
   share = part.mul_div(100_000, whole, :down) else panic("a part is no more than its whole")
 
@@ -30,14 +35,23 @@ fn section(title: Str, rows: [List<Text>], word_columns: Size) -> Text {
   "{title}\n{unicode.format_table(rows, alignments)}"
 }
 
-fn summary(plots: [Plot], season: Season, calendar: [Turns]) -> Text {
-  var full_yield = 0, loss = 0, unwatered_loss = 0
-  for at, plot in plots {
-    full_yield += plot.oil_litres.units
-    loss += harvest.loss(plot, season, calendar[at])
-    unwatered_loss += harvest.loss(plot, season, schedule.no_turns(season))
-  }
+fn grove_loss(plots: [Plot], season: Season, calendar: [Turns]) -> Int {
+  require calendar.size == plots.size
+  claim result == range_list(0, plots.size).sum(at => harvest.loss(plots[at], season, calendar[at]))
+  claim 0 <= result <= plots.sum(plot => plot.oil_litres.units)
 
+  var loss = 0
+  for at, plot in plots { loss += harvest.loss(plot, season, calendar[at]) }
+  loss
+}
+
+fn summary(plots: [Plot], season: Season, calendar: [Turns]) -> Text {
+  claim result.contains("\nLoss    {one_place(grove_loss(plots, season, calendar))} of ")
+  claim result.contains("\nTurns   {calendar.sum(turns => turns.sum())} of ")
+
+  full_yield = plots.sum(plot => plot.oil_litres.units)
+  loss = grove_loss(plots, season, calendar)
+  unwatered_loss = grove_loss(plots, season, List.filled(plots.size, schedule.no_turns(season)))
   spent = calendar.sum(turns => turns.sum())
   left = season.water.ration - spent
   reason = if season.water.turns_per_day is none { "" } else { " on a day that has room" }
@@ -74,38 +88,56 @@ fn watering(plots: [Plot], season: Season, calendar: [Turns]) -> Text {
   section("Watering calendar", rows, 3)
 }
 
+fn loss_row(plot: Plot, season: Season, turns: [Size]) -> List<Text> {
+  claim shows_loss(result, plot, season, turns)
+
+  entries = ledger.daily(plot, season, turns)
+  var row: List<Text> = [plot.name, "{turns.sum()}"]
+  for stage in Stage.all {
+    row.push(percent(harvest.stress_in(stage, season, entries), full_stress))
+  }
+
+  loss = harvest.loss(plot, season, turns)
+  unwatered_loss = harvest.loss(plot, season, schedule.no_turns(season))
+  row.append([percent(loss, plot.oil_litres.units), one_place(loss), one_place(unwatered_loss)])
+  row
+}
+
 fn losses(plots: [Plot], season: Season, calendar: [Turns]) -> Text {
+  claim last section returned shown and result == shown
+  claim before section(_, rows, _) {
+    rows.size == plots.size + 1
+      and every at, plot in plots { rows[at + 1] == loss_row(plot, season, calendar[at]) }
+  }
+
   var header: List<Text> = ["Plot", "Turns"]
   for stage in Stage.all { header.push(stage.title) }
   header.append(["Loss", "Litres lost", "Lost if unwatered"])
 
   var rows: List<List<Text>> = [header]
-  for at, plot in plots {
-    entries = ledger.daily(plot, season, calendar[at])
-    var row: List<Text> = [plot.name, "{calendar[at].sum()}"]
-    for stage in Stage.all {
-      row.push(percent(harvest.stress_in(stage, season, entries), full_stress))
-    }
-
-    loss = harvest.loss(plot, season, calendar[at])
-    unwatered_loss = harvest.loss(plot, season, schedule.no_turns(season))
-    row.append([percent(loss, plot.oil_litres.units), one_place(loss), one_place(unwatered_loss)])
-    rows.push(row)
-  }
-
+  for at, plot in plots { rows.push(loss_row(plot, season, calendar[at])) }
   section("Stress in each stage, and expected loss of oil", rows, 1)
 }
 
+fn ledger_row(plot: Plot, season: Season, turns: [Size]) -> List<Text> {
+  claim shows_ledger(result, plot, season, turns)
+
+  total = ledger.total(ledger.daily(plot, season, turns))
+  [plot.name] + total.amounts().map(amount => one_place(amount))
+}
+
 fn ledgers(plots: [Plot], season: Season, calendar: [Turns]) -> Text {
+  claim last section returned shown and result == shown
+  claim before section(_, rows, _) {
+    rows.size == plots.size + 1
+      and every at, plot in plots { rows[at + 1] == ledger_row(plot, season, calendar[at]) }
+  }
+
   var rows: List<List<Text>> = [
     ["Plot", "Start", "+ Rain", "+ Turns", "- Evaporation", "- Uptake", "- Drainage", "= End"],
   ]
 
-  for at, plot in plots {
-    total = ledger.total(ledger.daily(plot, season, calendar[at]))
-    rows.push([plot.name] + total.amounts().map(amount => one_place(amount)))
-  }
-
+  for at, plot in plots { rows.push(ledger_row(plot, season, calendar[at])) }
   section("Water ledger, in mm", rows, 1)
 }
 

@@ -1,0 +1,38 @@
+// The terms in which report.stet states its claims. None of this is built into the program.
+part of report
+
+// Whether the row has this plot's stress and loss, given these turns.
+spec fn shows_loss(row: [Text], plot: Plot, season: Season, turns: [Size]) -> Bool {
+  entries = ledger.daily(plot, season, turns)
+  loss = harvest.loss(plot, season, turns)
+  row.size == 8
+    and row[0] == plot.name
+    and row[1] == signed_decimal(turns.sum())
+    and row[2] == percent(harvest.stress_in(:flowering, season, entries), full_stress)
+    and row[3] == percent(harvest.stress_in(:pit_hardening, season, entries), full_stress)
+    and row[4] == percent(harvest.stress_in(:oil_formation, season, entries), full_stress)
+    and row[5] == percent(loss, plot.oil_litres.units)
+    and row[6] == one_place(loss)
+    and row[7] == one_place(harvest.loss(plot, season, schedule.no_turns(season)))
+}
+
+// Whether the row has this plot's ledger for the season, given these turns.
+spec fn shows_ledger(row: [Text], plot: Plot, season: Season, turns: [Size]) -> Bool {
+  total = ledger.total(ledger.daily(plot, season, turns))
+  row.size == 8
+    and row[0] == plot.name
+    and row[1] == one_place(total.start)
+    and row[2] == one_place(total.rain)
+    and row[3] == one_place(total.irrigation)
+    and row[4] == one_place(total.evaporation)
+    and row[5] == one_place(total.uptake)
+    and row[6] == one_place(total.drainage)
+    and row[7] == one_place(total.end)
+}
+
+// Whether the text is the nearest tenth to this many thousandths, with a half rounded up.
+spec fn is_rounded(shown: [u8], thousandths: Int) -> Bool {
+  if 0 < thousandths < 50 { return shown == "<0.1" }
+  tenths = thousandths / 100 + if thousandths % 100 >= 50 { 1 } else { 0 }
+  shown == signed_decimal(tenths / 10) + ['.'] + signed_decimal(tenths % 10)
+}
