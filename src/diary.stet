@@ -17,6 +17,14 @@ type Percentage = Decimal(4)
 
 // Passes the text to `add` one plot at a time, as a large grove's can be long.
 pub fn write<E>(plots: [Plot], season: Season, calendar: [Turns], add: fn([u8]) fails E) {
+  // The plots are stepped in order, each with its own turns.
+  claim before ledger.daily(plot, same_season, turns) {
+    ledger.daily.calls.size < plots.size
+      and plot == plots[ledger.daily.calls.size]
+      and turns == calendar[ledger.daily.calls.size]
+      and same_season == season
+  }
+
   var out = csv.Writer.for_people(',', [:words], line_ending: :lf)
   out.write_row(header)
   add(out.take_text())

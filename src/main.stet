@@ -27,6 +27,15 @@ fn read_input(file: cli.File) -> Text {
 }
 
 fn run(options: Options) {
+  // What is printed is the planner's calendar for the same plots and season.
+  claim before report.text(plots, season, calendar) {
+    schedule.plan(plots, season) returned calendar
+  }
+
+  claim before diary.write(plots, season, calendar, _) {
+    schedule.plan(plots, season) returned calendar
+  }
+
   grove_text = read_input(options.grove)
   weather_text = read_input(options.weather)
   olives = grove.parse(grove_text) catch e { fail invalid(options.grove, "{e}") }

@@ -65,22 +65,46 @@ fn summary(plots: [Plot], season: Season, calendar: [Turns]) -> Text {
     """
 }
 
+fn turn_row(plot: Plot, season: Season, turns: [Size], day: Size) -> List<Text> {
+  claim result.size == 6 and result[0] == "{season.days[day].date}" and result[2] == plot.name
+  claim result[3] == "{turns[day]}"
+
+  [
+    "{season.days[day].date}",
+    season.days[day].stage?.title else "-",
+    plot.name,
+    "{turns[day]}",
+    one_place(turns[day] * ledger.turn_depth(plot, season.water)),
+    one_place(schedule.cost_of_missing(plot, season, turns, day)),
+  ]
+}
+
 fn watering(plots: [Plot], season: Season, calendar: [Turns]) -> Text {
+  require calendar.size == plots.size
+
+  // Each plot has a row for each day when it has turns, and there are no other rows.
+  claim if section called {
+    last section returned shown and result == shown
+  } else {
+    row_count(calendar, season.days.size) == 0
+  }
+
+  claim before section(_, rows, _) { rows.size == 1 + row_count(calendar, season.days.size) }
+  claim before section(_, rows, _) {
+    every at, plot in plots {
+      every day in 0..season.days.size {
+        if calendar[at][day] > 0 { rows.has(turn_row(plot, season, calendar[at], day)) }
+      }
+    }
+  }
+
   var rows: List<List<Text>> = [
     ["Date", "Stage", "Plot", "Turns", "mm", "Litres lost if one is missed"],
   ]
-  for day_at, day in season.days {
+  for day in 0..season.days.size {
     for plot_at, plot in plots {
-      count = calendar[plot_at][day_at]
-      if count == 0 { continue }
-      rows.push([
-        "{day.date}",
-        day.stage?.title else "-",
-        plot.name,
-        "{count}",
-        one_place(count * ledger.turn_depth(plot, season.water)),
-        one_place(schedule.cost_of_missing(plot, season, calendar[plot_at], day_at)),
-      ])
+      turns = calendar[plot_at]
+      if turns[day] > 0 { rows.push(turn_row(plot, season, turns, day)) }
     }
   }
 
@@ -142,6 +166,15 @@ fn ledgers(plots: [Plot], season: Season, calendar: [Turns]) -> Text {
 }
 
 pub fn text(plots: [Plot], season: Season, calendar: [Turns]) -> Text {
+  claim result
+    == summary(plots, season, calendar)
+      + "\n"
+      + watering(plots, season, calendar)
+      + "\n"
+      + losses(plots, season, calendar)
+      + "\n"
+      + ledgers(plots, season, calendar)
+
   [
     summary(plots, season, calendar),
     watering(plots, season, calendar),

@@ -36,3 +36,8 @@ spec fn is_rounded(shown: [u8], thousandths: Int) -> Bool {
   tenths = thousandths / 100 + if thousandths % 100 >= 50 { 1 } else { 0 }
   shown == signed_decimal(tenths / 10) + ['.'] + signed_decimal(tenths % 10)
 }
+
+// The number of rows that the calendar needs for the first `day_count` days.
+spec fn row_count(calendar: [Turns], day_count: Int) -> Int {
+  range_list(0, day_count).sum(day => calendar.count(turns => (turns.get(day) else 0) > 0))
+}
