@@ -23,6 +23,20 @@ pub const small_grove = """
   }
   """
 
+// Oued is twice as large and as rich as Aïn, and its roots start with half the water.
+pub fn two_plot_grove() -> Text {
+  oued = """
+    }, \{
+    "name": "Oued", "hectares": 2, "oil_litres": 2000, "root_depth_cm": 50,
+    "crop_coefficient": 1, "evaporation_coefficient": 0,
+    "layers": [
+      \{"thickness_cm": 50, "field_capacity_pct": 30, "wilting_point_pct": 10, "moisture_pct": 20}
+    ]}]
+    """
+
+  small_grove.replace("}]", oued).replace(`"ration": 2`, `"ration": 3, "turns_per_day": 2`)
+}
+
 // Thirty days without rain.
 pub fn dry_weather() -> Text {
   var text = "date,rain_mm,et0_mm\n"

@@ -1,9 +1,11 @@
-import ./fixtures { small_grove }
+import ./fixtures { small_grove, two_plot_grove }
 
-fn refusal(right: Str, wrong: Str) -> Text {
-  _ = parse(small_grove.replace(right, wrong)) catch e { return "{e.path}: {e.reason}" }
+fn refusal_of(text: Str) -> Text {
+  _ = parse(text) catch e { return "{e.path}: {e.reason}" }
   "accepted"
 }
+
+fn refusal(right: Str, wrong: Str) -> Text { refusal_of(small_grove.replace(right, wrong)) }
 
 test "reads a grove" {
   grove = parse(small_grove)
@@ -43,4 +45,42 @@ test "refuses a repeated water day or plot" {
 
 test "refuses a misspelled field" {
   expect refusal("crop_coefficient", "crop_coeficient").ends_with("mean crop_coefficient?")
+}
+
+test "a field that is left out has the default that README.md gives" {
+  grove = parse(
+    small_grove
+      .replace(`"crop_coefficient": 1, "evaporation_coefficient": 0,`, "")
+      .replace(",\n    \"depletion_fraction\": 1", "")
+  )
+  expect grove.crop.depletion_fraction == 0.65
+  expect grove.plots[0].crop_coefficient == 0.65 and grove.plots[0].evaporation_coefficient == 0.5
+}
+
+test "each number is accepted at its limit, and refused just past it" {
+  (field, usual, limit, past) = each(
+    ("turn_m3", "300", "1000000", "1000000.001"),
+    ("turn_m3", "300", "0.001", "0"),
+    ("hectares", "1", "1000000", "1000000.0001"),
+    ("hectares", "1", "0.0001", "0"),
+    ("oil_litres", "1000", "1000000000", "1000000000.001"),
+    ("oil_litres", "1000", "0", "-0.001"),
+    ("crop_coefficient", "1", "2", "2.001"),
+    ("evaporation_coefficient", "0", "0", "-0.001"),
+    ("thickness_cm", "50", "10000", "10000.1"),
+    ("root_depth_cm", "50", "0.1", "0"),
+    ("moisture_pct", "30", "100", "100.01"),
+    ("moisture_pct", "30", "0", "-0.01"),
+    ("depletion_fraction", "1", "1", "1.001"),
+  )
+  key = "\"{field}\": "
+  expect small_grove.contains(key + usual)
+  expect refusal(key + usual, key + limit) == "accepted"
+  expect refusal(key + usual, key + past).contains("{field}: ")
+}
+
+test "refuses a file with a blank name or two plots of one name" {
+  expect refusal("Aïn", " ") == "plots[0].name: can't be blank"
+  expect refusal_of(two_plot_grove().replace("Oued", "AÏN "))
+    == "plots: two plots have the same name"
 }

@@ -1,5 +1,5 @@
 import server/scenarios { CommandResult, run_command, write_file }
-import ./fixtures { dry_weather, small_grove }
+import ./fixtures { dry_weather, small_grove, two_plot_grove }
 import ./grove { Plot }
 import ./model { files_of, random_grove, slow_plan }
 import ./printed
@@ -36,20 +36,6 @@ test "prints the calendar, the losses and the ledger" with scenarios {
   with_tool(() => {
     expect run_command("grove.json weather.csv") == CommandResult { stdout: expected }
   })
-}
-
-// Oued is twice as large and as rich as Aïn, and its roots start with half the water.
-fn two_plot_grove() -> Text {
-  oued = """
-    }, \{
-    "name": "Oued", "hectares": 2, "oil_litres": 2000, "root_depth_cm": 50,
-    "crop_coefficient": 1, "evaporation_coefficient": 0,
-    "layers": [
-      \{"thickness_cm": 50, "field_capacity_pct": 30, "wilting_point_pct": 10, "moisture_pct": 20}
-    ]}]
-    """
-
-  small_grove.replace("}]", oued).replace(`"ration": 2`, `"ration": 3, "turns_per_day": 2`)
 }
 
 test "each plot has its own turns, loss and ledger" with scenarios {
@@ -109,6 +95,29 @@ test "the printed ledgers are those of the printed calendar" (seed: u64) with sc
   (plots, season) = random_grove(seed)
   with_tool(() => {
     shown = output_for(plots, season)
+    printed.expect_ledgers_of_calendar(shown, plots, season)
+    printed.expect_diary_of_calendar(output_for(plots, season, "--daily"), shown, plots, season)
+  })
+}
+
+test "the printed figures hold at the ends of every range" with scenarios {
+  grove_json = two_plot_grove()
+    .replace(`"turn_m3": 300`, `"turn_m3": ` + each("0.001", "1000000"))
+    .replace(`"hectares": 1,`, `"hectares": ` + each("0.0001,", "1000000,"))
+    .replace(`"oil_litres": 1000`, `"oil_litres": ` + each("0.001", "1000000000"))
+    .replace(`_cm": 50`, `_cm": ` + each("0.1", "10000"))
+    .replace(
+      `"crop_coefficient": 1, "evaporation_coefficient": 0`,
+      `"crop_coefficient": 2, "evaporation_coefficient": 2`,
+    )
+  weather_csv = dry_weather().replace(",10\n", ",50\n").replace("05-20,0,", "05-20,2000,")
+  plots = grove.parse(grove_json).plots
+  season = fixtures.season_of(grove_json, weather_csv)
+  with_tool(() => {
+    shown = output_for(plots, season)
+    printed.expect_turns_add_up(shown, plots, season)
+    printed.expect_losses_of_calendar(shown, plots, season)
+    printed.expect_summary_of_calendar(shown, plots, season)
     printed.expect_ledgers_of_calendar(shown, plots, season)
     printed.expect_diary_of_calendar(output_for(plots, season, "--daily"), shown, plots, season)
   })

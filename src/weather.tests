@@ -25,3 +25,9 @@ test "refuses a reading that can't be real" {
 test "refuses a file that lacks a column" {
   expect parse("date,rain_mm\n2027-05-02,0") fails csv.RecordError { column: "et0_mm", .. }
 }
+
+test "a reading is accepted at its limit, and refused just past it" {
+  expect refusal("2027-05-02,2000,50") == "accepted" and refusal("2027-05-02,0,0") == "accepted"
+  expect refusal("2027-05-02,{each("2000.001", "-0.001")},5").contains("rain_mm")
+  expect refusal("2027-05-02,0,{each("50.001", "-0.001")}").contains("et0_mm")
+}
