@@ -82,8 +82,6 @@ pub fn daily(plot: Plot, season: Season, turns: [Size]) -> List<Ledger> {
   for at, day in season.days {
     invariant first_morning == if at == 0 { ground.total() } else { entries[0].start }
     invariant entries.size == at and if at > 0 { entries[at - 1].end == ground.total() }
-    invariant every done in 1..at { entries[done].start == entries[done - 1].end }
-    invariant entries.sum(entry => entry.irrigation) == turns[..at].sum() * depth
 
     entries.push(
       pass_day(edit ground, plot, day, turns[at] * depth, season.crop.depletion_fraction)

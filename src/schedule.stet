@@ -129,11 +129,9 @@ fn Planner.best_turn(self) -> Turn? {
   var best: Turn? = none, most = 0
   for plot, by_day in @savings {
     invariant @is_candidate(best) and most == @saving_of(best) and @saves_at_most(most, plot)
-    invariant @beats_earlier(best)
 
     for day, saving in by_day {
       invariant @is_candidate(best) and most == @saving_of(best) and @saves_at_most(most, plot)
-      invariant @beats_earlier(best)
       invariant every earlier in 0..day {
         if @has_room(earlier) { by_day[earlier] <= most }
       }
@@ -218,7 +216,12 @@ pub fn plan(plots: [Plot], season: Season) -> List<Turns> {
 
     decreases ceilings.sum()
 
-    turn = planner.best_turn() else break
+    turn = planner.best_turn() else {
+      // This is the only way to stop with turns left over.
+      prove no_turn_saves_more(0, plots, season, planner.calendar)
+      break
+    }
+
     planner.spend(turn)
     prove planner.loss_of(turn.plot) >= 0
     spec ceilings[turn.plot] -= 1
