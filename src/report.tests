@@ -67,3 +67,14 @@ test "the printed calendar has every turn, for its own plot and on water days on
 
   expect printed == calendar
 }
+
+// U+200E is an invisible left-to-right letter. Without it, the figures after an Arabic name join
+// the name's run of text, and are shown in reverse order.
+test "an Arabic name leaves each figure under its own header" {
+  plot = Plot { ..small_plot(), name: "عين 2" }
+  rows = text([plot], dry_season(), [turns_on([25])]).lines().filter(row => row.contains("عين"))
+  expect rows.size == 3
+  for row in rows {
+    expect row.starts_with("\u{200e}") and row.contains("عين 2\u{200e}  ")
+  }
+}
