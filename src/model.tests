@@ -41,9 +41,36 @@ fn random_plot(edit rng: random.Rng, name: Str) -> Plot {
   }
 }
 
+// What a name can be made of, whether it is typed or pasted.
+pub table NamePiece | text: Str {
+  latin             | "Aïn"
+  tifinagh          | "ⴰⵣⵎⵎⵓⵔ"
+  arabic            | "عين"
+  arabic_ligature   | "\u{fefb}"
+  hebrew_ligature   | "\u{fb4f}"
+  hebrew            | "זית"
+  adlam             | "\u{1e900}"
+  digit             | "2"
+  arabic_digit      | "٢"
+  bracket           | "("
+  space             | " "
+  no_break_space    | "\u{a0}"
+  zero_width_space  | "\u{200b}"
+  soft_hyphen       | "\u{ad}"
+  direction_mark    | "\u{200f}"
+  direction_isolate | "\u{2067}"
+  tab               | "\t"
+  escape            | "\u{1b}"
+}
+
+// Returns none if the grove file would refuse the name.
+pub fn name_of(pieces: [NamePiece]) -> grove.Name? {
+  grove.Name.of(pieces.map(piece => piece.text).join(""))
+}
+
 // The names come in any order. Some plots differ from the one before only in name, and so tie.
 fn random_plots(edit rng: random.Rng) -> List<Plot> {
-  var names: List<Text> = ["Aïn Zitoun", "Koudia", "Oued"], plots = List<Plot>()
+  var names: List<Text> = ["Aïn Zitoun", "Koudia", "Oued", "الكدية 2"], plots = List<Plot>()
   rng.shuffle(edit names)
   for name in names[..1 + rng.below(3)] {
     plot = if plots.last() is some(previous) and rng.below(6) == 0 {

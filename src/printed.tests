@@ -9,9 +9,13 @@ import ./season { Season }
 // Each plot's number of turns on each day.
 pub type Calendar = List<List<Size>>
 
-// Columns are at least two spaces apart, and a cell may have single ones.
+// Columns are at least two spaces apart, and a cell may have single ones. A direction mark is
+// invisible, so it is part of no cell.
 pub fn cells_of(row: Str) -> List<Text> {
-  row.split_text("  ").map(cell => "{cell.trim()}").filter(cell => not cell.is_empty())
+  row.replace("\u{200e}", "")
+    .split_text("  ")
+    .map(cell => "{cell.trim()}")
+    .filter(cell => not cell.is_empty())
 }
 
 // Returns the rows below a table's title and header.

@@ -1,5 +1,6 @@
+import unicode
 import ./fixtures { dry_season, small_plot, turns_on }
-import ./model { random_grove }
+import ./model { NamePiece, name_of, random_grove }
 import ./printed { cells_of }
 
 expect [0, 1, 49, 50, 149, 150, 12_960].map(n => one_place(n))
@@ -76,5 +77,35 @@ test "an Arabic name leaves each figure under its own header" {
   expect rows.size == 3
   for row in rows {
     expect row.starts_with("\u{200e}") and row.contains("عين 2\u{200e}  ")
+  }
+}
+
+// Returns the direction that a character gives to the digits and spaces after it, by UAX #9.
+fn direction_of(c: Char) -> Direction? {
+  if c is '\u{200f}' | '\u{2067}' { return :right_to_left }
+  if c == '\u{200e}' { return :left_to_right }
+  if not unicode.is_letter(c) { return none }
+  if unicode.script(c) is :arabic | :hebrew | :adlam { :right_to_left } else { :left_to_right }
+}
+
+type Direction = left_to_right | right_to_left
+
+test "whatever a plot is called, its rows and their figures run from left to right" (
+  pieces: List<NamePiece>,
+) {
+  name = name_of(pieces) else return
+  shown = text([Plot { ..small_plot(), name }], dry_season(), [turns_on([25])])
+
+  // Each table ends with the plot's row, and the row with this many figures.
+  tables = shown.split_text("\n\n").list()
+  for (table_at, figure_count) in [(1, 3), (2, 7), (3, 7)] {
+    some(row) = tables[table_at].lines().last() else panic("a table has rows")
+    expect row.chars.filter_map(c => direction_of(c)).first() != :right_to_left
+
+    var before: Str = row
+    for _ in 0..figure_count {
+      before = before.cut_last(' ').0.trim_end()
+      expect before.chars.filter_map(c => direction_of(c)).last() != :right_to_left
+    }
   }
 }
