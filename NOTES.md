@@ -34,4 +34,6 @@
   turn, and over a billion litres.
 - The weather is rounded to 0.001 mm. A number in the grove is refused if it has more decimal places
   than are kept: 1 for centimetres, 2 for percentages, 4 for hectares and 3 for the rest.
+- In the report, a row with an Arabic or other right-to-left name has two invisible left-to-right
+  marks (U+200E), which keep its figures under their headers. `--daily` adds none.
 - The report rounds to one decimal place, and shows an amount that would round away as `<0.1`.

@@ -28,11 +28,31 @@ fn percent(part: Int, whole: Int) -> Text {
   "{one_place(max(share, 1))}%"
 }
 
+// These are the blocks that Unicode keeps for such scripts.
+fn is_right_to_left(c: Char) -> Bool {
+  Int(c) is 0x590..=0x8ff | 0xfb1d..=0xfdff | 0xfe70..=0xfeff | 0x1_0800..=0x1_0fff
+    | 0x1_e800..=0x1_efff
+}
+
+// Figures that follow an Arabic name would be shown as part of it, from last to first. An invisible
+// left-to-right mark ends the name, and another keeps the whole row from starting on the right.
+fn in_column_order(row: Str) -> Text {
+  (through_letter, rest) = unicode.split_suffix_where(row, c => not is_right_to_left(c))
+  if through_letter.is_empty() { return "{row}" }
+  (end_of_name, some(figures)) = rest.cut_text("  ") else panic("figures follow each name")
+  "\u{200e}{through_letter}{end_of_name}\u{200e}  {figures}"
+}
+
 // The first `word_columns` columns are words, and the rest are numbers.
 fn section(title: Str, rows: [List<Text>], word_columns: Size) -> Text {
   alignments =
     List.filled_by(rows[0].size, at => if at < word_columns { Align.left } else { Align.right })
-  "{title}\n{unicode.format_table(rows, alignments)}"
+  var shown = "{title}\n"
+  for row in unicode.format_table(rows, alignments).lines() {
+    shown.add("{in_column_order(row)}\n")
+  }
+
+  shown
 }
 
 fn grove_loss(plots: [Plot], season: Season, calendar: [Turns]) -> Int {
