@@ -84,3 +84,9 @@ test "refuses a file with a blank name or two plots of one name" {
   expect refusal_of(two_plot_grove().replace("Oued", "AÏN "))
     == "plots: two plots have the same name"
 }
+
+test "a direction mark that was pasted with a name doesn't make it another name" {
+  expect refusal_of(two_plot_grove().replace("Aïn", "عين").replace("Oued", "عين\u{200f}"))
+    == "plots: two plots have the same name"
+  expect refusal("Aïn", "\u{200f}") == "plots[0].name: can't be blank"
+}
