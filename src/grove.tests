@@ -90,3 +90,8 @@ test "a direction mark that was pasted with a name doesn't make it another name"
     == "plots: two plots have the same name"
   expect refusal("Aïn", "\u{200f}") == "plots[0].name: can't be blank"
 }
+
+test "names that differ in a letter, a digit or a space between them are accepted" {
+  (first, second) = each(("Aïn", "Ain"), ("عين 1", "عين 2"), ("1 12", "11 2"), ("ⴰⵣ", "ⵣⴰ"))
+  expect refusal_of(two_plot_grove().replace("Aïn", first).replace("Oued", second)) == "accepted"
+}

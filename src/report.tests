@@ -109,3 +109,31 @@ test "whatever a plot is called, its rows and their figures run from left to rig
     }
   }
 }
+
+// Returns what a reader can see of the name in a plot's printed ledger, which starts with 150 mm.
+fn seen_name(name: grove.Name) -> Text {
+  shown = ledgers([Plot { ..small_plot(), name }], dry_season(), [turns_on([])])
+  row = shown.lines()[2].cut_text("150.0").0
+  seen = row.chars.filter(c => not unicode.is_default_ignorable(c)).map(c => "{c}").join("")
+  unicode.words(seen).join(" ")
+}
+
+test "an accepted name can be seen, and told from every other accepted name" (
+  pieces: List<NamePiece>,
+  at: u8,
+) {
+  name = name_of(pieces) else return
+  expect not seen_name(name).is_empty()
+
+  // The two names differ in one place.
+  (start, end) = (pieces[..Int(at) % (pieces.size + 1)], pieces[Int(at) % (pieces.size + 1)..])
+  names = NamePiece.all.filter_map(piece => name_of(start + [piece] + end)) + [name]
+  seen = names.map(one => seen_name(one))
+  for first in 0..names.size {
+    for second in 0..first {
+      if seen[first] != seen[second] { continue }
+      plots = [names[first], names[second]].map(one => Plot { ..small_plot(), name: one })
+      expect grove.Plots.of(plots) is none
+    }
+  }
+}
