@@ -27,8 +27,11 @@
 - Thirst outside the three stages costs no oil, but a turn may go there to fill the soil for later.
 - The stages must come in order and can't overlap.
 - Soil that starts above field capacity drains on the first day.
-- An unknown field in the grove, a repeated water day, and two plot names that differ only in case or
-  in spaces at the ends are refused. Extra columns in the weather are ignored.
+- An unknown field in the grove and a repeated water day are refused. Extra columns in the weather
+  are ignored.
+- Two plot names are refused if they differ only in case, in invisible characters, in spaces at the
+  ends, or in the kind or number of spaces between words. A control character counts as a space. A
+  name with nothing to see is refused too.
 - Numbers that no real grove has are refused: a day with over 2,000 mm of rain or 50 mm of ET0, a
   layer or roots over 100 m deep, a coefficient over 2, over a million hectares or cubic metres a
   turn, and over a billion litres.

@@ -68,7 +68,7 @@ pub data Plot {
     "the layers must reach at least as deep as the roots"
 
 pub type Plots = List<Plot> where has_distinct_names(it), "two plots have the same name"
-pub type Name = Text where not it.is_blank(), "can't be blank"
+pub type Name = Text where not as_seen(it).is_empty(), "can't be blank"
 
 // These limits are far beyond any grove, and keep the model's arithmetic from overflowing.
 pub type CubicMetres = Decimal(3) where 0 < it <= 1_000_000
@@ -76,8 +76,20 @@ pub type Hectares = Decimal(4) where 0 < it <= 1_000_000
 pub type Litres = Decimal(3) where 0 <= it <= 1_000_000_000
 pub type Coefficient = Decimal(3) where 0 <= it <= 2
 
+// Returns the words that a reader can make out when the name is printed in a table, which shows
+// every control character as the same sign.
+fn as_seen(name: Str) -> Text {
+  printed = unicode.format_table([["{name}"]], []).replace("\u{fffd}", " ")
+  var visible = ""
+  for c in printed.chars {
+    if not unicode.is_default_ignorable(c) { visible.push_char(c) }
+  }
+
+  unicode.words(visible).join(" ")
+}
+
 fn has_distinct_names(plots: [Plot]) -> Bool {
-  Set.of(plots.map(plot => unicode.name_key(plot.name))).size == plots.size
+  Set.of(plots.map(plot => unicode.name_key(as_seen(plot.name)))).size == plots.size
 }
 
 // Refuses a field that it doesn't know, so that a misspelled one can't fall back on its default.
