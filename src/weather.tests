@@ -31,3 +31,8 @@ test "a reading is accepted at its limit, and refused just past it" {
   expect refusal("2027-05-02,{each("2000.001", "-0.001")},5").contains("rain_mm")
   expect refusal("2027-05-02,0,{each("50.001", "-0.001")}").contains("et0_mm")
 }
+
+test "a station's export may follow each reading with a column of the same name" {
+  days = parse("date,rain_mm,flag,et0_mm,flag\n2027-05-02,1,ok,5,ok\n")
+  expect days.map(day => "{day.date} {day.rain} {day.et0}") == ["2027-05-02 1000 5000"]
+}
