@@ -36,3 +36,37 @@ test "a station's export may follow each reading with a column of the same name"
   days = parse("date,rain_mm,flag,et0_mm,flag\n2027-05-02,1,ok,5,ok\n")
   expect days.map(day => "{day.date} {day.rain} {day.et0}") == ["2027-05-02 1000 5000"]
 }
+
+table ExtraColumn | heading: Str {
+  flag            | "flag"
+  padded_flag     | " Flag "
+  unnamed         | ""
+  space           | " "
+  near_miss       | "rain"
+  two_lines       | "\"wind,\nm/s\""
+}
+
+// Returns a header and two rows, with each extra column put in at its drawn position.
+fn with_columns(extras: [(ExtraColumn, u8)], take columns: List<List<Text>>) -> Text {
+  for (extra, at) in extras {
+    columns.insert(Int(at) % (columns.size + 1), ["{extra.heading}", "7", "n/a"])
+  }
+
+  List.filled_by(3, line => columns.map(cells => cells[line]).join(",")).join("\n")
+}
+
+fn needed_columns() -> List<List<Text>> {
+  [["Date", "2027-05-02", "2027-05-03"], ["rain_mm", "1", "2"], [" et0_mm", "5", "6"]]
+}
+
+test "no extra columns change the weather that is read" (extras: List<(ExtraColumn, u8)>) {
+  expect parse(with_columns(extras, needed_columns())) == parse(with_columns([], needed_columns()))
+}
+
+test "a column that is needed can't come twice" (extras: List<(ExtraColumn, u8)>) {
+  again: List<Text> = [each("date", "rain_mm", " Rain_MM", "et0_mm"), "3", "4"]
+  expect parse(with_columns(extras, needed_columns() + [again])) fails csv.ParseError {
+    kind: :duplicate_column,
+    ..,
+  }
+}
