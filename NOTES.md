@@ -28,7 +28,7 @@
 - The stages must come in order and can't overlap.
 - Soil that starts above field capacity drains on the first day.
 - An unknown field in the grove and a repeated water day are refused. Extra columns in the weather
-  are ignored.
+  are ignored, even if they share a name, but a needed column that comes twice is refused.
 - Two plot names are refused if they differ only in case, in invisible characters, in spaces at the
   ends, or in the kind or number of spaces between words. A control character counts as a space. A
   name with nothing to see is refused too.

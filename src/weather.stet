@@ -31,6 +31,25 @@ fn to_water(mm: F64) -> Water {
   (mm * 1000.0).round().to_int() else panic("Row limits its numbers")
 }
 
+fn column_name(heading: Str) -> Text { heading.trim().lower_ascii() }
+
+// The CSV reader refuses any repeated heading, but a station may put a "flag" after each reading.
+// So a column that isn't needed gets a number if its heading has come before.
+fn with_repeats_numbered(text: Str) -> Text {
+  var header = csv.reader(text, ','), earlier = Set<Text>(), changes = List<csv.Change>()
+  if not header.next() { return "{text}" }
+  needed = csv.column_names<Row>()
+  for at, heading in header.row {
+    name = column_name(heading)
+    if heading.is_empty() or needed.has(name) or earlier.add(name) { continue }
+    changes.push(:set(header.row_number, at, "{heading} (column {at + 1})"))
+  }
+
+  csv.with_changes(text, csv.Writer.for_programs(','), changes) catch csv.MissingRow(_) {
+    panic("the header is a row")
+  }
+}
+
 // Returns at least one day, and the days follow each other with no gap.
 pub fn parse(text: Str) -> List<Weather> {
   claim if succeeds {
@@ -39,8 +58,9 @@ pub fn parse(text: Str) -> List<Weather> {
     }
   }
 
-  var reader = csv.named_reader(text, ','), days = List<Weather>()
-  reader.rename_columns(name => name.trim().lower_ascii())
+  readable = with_repeats_numbered(text)
+  var reader = csv.named_reader(readable, ','), days = List<Weather>()
+  reader.rename_columns(heading => column_name(heading))
   while reader.next() {
     row = reader.decode<Row>(csv.RecordOptions { trim_cells: true })
     if days.last() is some(previous) and time.days_between(previous.date, row.date) != 1 {
