@@ -1,15 +1,24 @@
 # Notes
 
 ## Open questions
+- **Should turns that only help together be spent?** They aren't, since SPEC.md assigns turns one at
+  a time and leaves one that saves nothing unspent. So a large plot can get no water at all if just
+  its topsoil starts below the wilting point. Take the example's first plot alone, at 10 ha and
+  12,500 litres, with no rain. With its top layer at 9% it gets all 18 turns, which save 271 litres.
+  At 8% it gets none, "because no turn saves oil", though 18 together would save about 250. The
+  alternative is to weigh a few turns at once, by what they save each.
+- **Is the best turn each time good enough?** It is what SPEC.md asks for. In 81 trials with two
+  plots and three or four turns, 59 came within 1% of the best calendar's saving, and the worst
+  missed 35% of it. The alternative is to try moving turns afterward.
 - **Is the ration for the season, or for each water day?** It is taken to be the season's. A grove
   may also set `turns_per_day`, which covers the other reading.
 - **May one plot take several turns on one day?** It may, since SPEC.md sets no such limit and a
   large plot can need them.
 - **How much water is a turn?** One fixed volume, so it wets a small plot more deeply than a
   large one.
-- **How little counts as saving no yield?** Less than a millilitre of oil. A turn has to save that
-  by itself, so turns that would only help as a pair are left unspent. That can happen to a plot
-  that starts below its wilting point, if one turn is too shallow to lift it above.
+- **How little counts as saving no yield?** Less than a millilitre of oil.
+- **Is `--daily` meant for Excel?** It is plain UTF-8, which suits scripts. Excel needs a byte-order
+  mark to open it with names such as Aïn intact.
 
 ## Rules that must always hold
 1. I am never told to use more turns than my ration, or than a day allows.
