@@ -1,38 +1,35 @@
 # Notes
 
 ## Open questions
-- **Should turns that only help together be spent?** They aren't, since SPEC.md assigns turns one at
-  a time and leaves one that saves nothing unspent. So a large plot can get no water at all if just
-  its topsoil starts below the wilting point. Take the example's first plot alone, at 10 ha and
-  12,500 litres, with no rain. With its top layer at 9% it gets all 18 turns, which save 271 litres.
-  At 8% it gets none, "because no turn saves oil", though 18 together would save about 250. The
-  alternative is to weigh a few turns at once, by what they save each.
-- **Is the best turn each time good enough?** It is what SPEC.md asks for. In 81 trials with two
-  plots and three or four turns, 59 came within 1% of the best calendar's saving, and the worst
-  missed 35% of it. The alternative is to try moving turns afterward.
-- **Is the ration for the season, or for each water day?** It is taken to be the season's. A grove
-  may also set `turns_per_day`, which covers the other reading.
-- **May one plot take several turns on one day?** It may, since SPEC.md sets no such limit and a
-  large plot can need them.
-- **How much water is a turn?** One fixed volume, so it wets a small plot more deeply than a
-  large one.
-- **How little counts as saving no yield?** Less than a millilitre of oil.
-- **Is `--daily` meant for Excel?** It is plain UTF-8, which suits scripts. Excel needs a byte-order
-  mark to open it with names such as Aïn intact.
+None.
 
 ## Rules that must always hold
-1. I am never told to use more turns than my ration, or than a day allows.
+1. I am never told to use more turns than my ration, or than a day allows, singly or in a batch.
 2. Every turn is whole, goes to one plot and falls on a water day.
-3. No turn is wasted: if I skip any turn on the calendar, I lose oil.
-4. Each turn goes where it saves the most oil, and none is left over while one more turn could
-   still save some.
+3. No turn is wasted, in a batch or out of one: if I skip any turn on the calendar, I lose oil.
+4. Each single turn goes where it saves the most oil. Water isn't left over while one more turn
+   would save oil, or a batch would save a litre.
 5. Each plot's water adds up: what it started with, plus rain and turns, is what evaporated, was
    drunk, drained or is still there.
 6. The loss that I am shown is that of the calendar I am shown, and is never more than the plot's
    whole crop.
 
 ## Other rules
-- A tie goes to the plot that is listed first, and then to the earlier day.
+- A turn saves yield if the calendar would lose oil without it, even when it only works alongside
+  others. For a single turn, less than a millilitre is no saving.
+- Batches are weighed only when some ration is left and no single allowed turn would save oil. After
+  each batch, turns go one at a time again.
+- A batch is two or more turns for one plot. It starts on a water day that has room, takes the room
+  left there, and goes on through the following water days in the same way until it has its size.
+  With no daily limit it is all on one day. It is never larger than what is left of the ration.
+- For each plot and starting day, only the smallest batch that saves at least a litre counts. Of
+  these, the one that saves the most per turn is spent.
+- A tie goes to the plot that is listed first, and then to the earlier day or start.
+- The best turn each time is good enough. Turns aren't moved afterward, though one that proves
+  needless goes back to the ration.
+- The ration is the season's.
+- A plot may take several turns on one day.
+- A turn is one fixed volume, so it wets a small plot more deeply than a large one.
 - Thirst outside the three stages costs no oil, but a turn may go there to fill the soil for later.
 - The stages must come in order and can't overlap.
 - Soil that starts above field capacity drains on the first day.
@@ -48,4 +45,5 @@
   than are kept: 1 for centimetres, 2 for percentages, 4 for hectares and 3 for the rest.
 - In the report, a row with an Arabic or other right-to-left name has two invisible left-to-right
   marks (U+200E), which keep its figures under their headers. `--daily` adds none.
+- `--daily` is plain UTF-8, with no byte-order mark.
 - The report rounds to one decimal place, and shows an amount that would round away as `<0.1`.
