@@ -96,3 +96,19 @@ test "a large, dry plot is watered, though each turn gives it only 3 mm" {
   turns = plan([large], dry_season_with(20))[0]
   expect turns.sum() == 20
 }
+
+const example_grove: [u8] = embed "../example/grove.json"
+const example_weather: [u8] = embed "../example/weather.csv"
+
+test "a large plot is watered, though one turn can't lift its topsoil to the wilting point" {
+  var season = season_of(example_grove.utf8_lossy(), example_weather.utf8_lossy())
+  for edit day in season.days { day.rain = 0 }
+  first = grove.parse(example_grove.utf8_lossy()).plots[0]
+  var plot = Plot { ..first, hectares: 10, oil_litres: 12_500 }
+
+  // A turn is 6 mm, and the top 10 cm are 5 or 6 mm short of the wilting point.
+  plot.layers[0].moisture_pct = each(9, 8)
+  turns = plan([plot], season)[0]
+  expect turns.sum() == 18
+  expect 265_000 < loss(plot, season, no_turns(season)) - loss(plot, season, turns) < 275_000
+}
