@@ -113,6 +113,37 @@ pub fn random_grove(seed: u64) -> (List<Plot>, Season) {
   (random_plots(edit rng), Season.new(crop, water, forecast))
 }
 
+// Returns a grove whose turns are shallow and whose topsoil is mostly below the wilting point, so
+// that one turn often does nothing. Some plots have so little oil that a litre is hard to save.
+pub fn random_dry_grove(seed: u64) -> (List<Plot>, Season) {
+  var rng = random.new(seed)
+  (drawn_plots, drawn_season) = random_grove(u64(rng.below(1_000_000_000)))
+  var plots = drawn_plots, season = drawn_season
+  dryness = rng.below(501)
+  for edit plot in plots {
+    edit top = plot.layers[0]
+    if rng.below(5) > 0 {
+      top.moisture_pct = soil.Percent.units(top.wilting_point_pct.units - dryness)
+    }
+
+    if rng.below(4) == 0 { plot.oil_litres = grove.Litres.units(plot.oil_litres.units / 50) }
+  }
+
+  if rng.below(3) > 0 {
+    for edit day in season.days { day.rain /= 20 }
+  }
+
+  season.water.ration = rng.below(25)
+  season.water.turn_m3 = grove.CubicMetres(5 + rng.below(40))
+  if rng.below(2) == 0 { season.water.turns_per_day = 1 + rng.below(6) }
+  (plots, season)
+}
+
+// Returns a grove of each kind in turn.
+pub fn any_grove(seed: u64) -> (List<Plot>, Season) {
+  if each(false, true) { random_dry_grove(seed) } else { random_grove(seed) }
+}
+
 // Returns the two files that describe a grove: its JSON, and its weather's CSV.
 pub fn files_of(plots: [Plot], season: Season) -> (Text, Text) {
   var weather_csv = "date,rain_mm,et0_mm\n"
@@ -164,15 +195,40 @@ fn without_a_needless_turn(
   none
 }
 
+fn has_room(season: Season, calendar: [List<Size>], day: Size) -> Bool {
+  season.water.days.has(season.days[day].date)
+    and season.water.turns_per_day != calendar.sum(turns => turns[day])
+}
+
+// Returns the calendar with each batch that the plot could start on this day, from the smallest up.
+pub fn with_each_batch(
+  season: Season,
+  calendar: [List<Size>],
+  plot: Size,
+  start: Size,
+) -> List<List<List<Size>>> {
+  if not has_room(season, calendar, start) { return [] }
+  var grown = copy calendar, choices = List<List<List<Size>>>()
+  for day in start..season.days.size {
+    while has_room(season, grown, day) and grown.sum(turns => turns.sum()) < season.water.ration {
+      grown[plot][day] += 1
+      choices.push(grown)
+    }
+  }
+
+  // One turn isn't a batch.
+  if not choices.is_empty() { choices.remove(0) }
+  choices
+}
+
 // Tries every turn on the whole grove each time, and remembers nothing.
 pub fn slow_plan(plots: [Plot], season: Season) -> List<List<Size>> {
   var calendar = plots.map(_ => season.days.map(_ => Size(0)))
   while calendar.sum(turns => turns.sum()) < season.water.ration {
     var choices: List<List<List<Size>>> = [calendar]
     for plot in 0..plots.size {
-      for at, day in season.days {
-        if not season.water.days.has(day.date) { continue }
-        if season.water.turns_per_day == calendar.sum(turns => turns[at]) { continue }
+      for at in 0..season.days.size {
+        if not has_room(season, calendar, at) { continue }
         var choice = calendar
         choice[plot][at] += 1
         choices.push(choice)

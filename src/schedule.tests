@@ -1,5 +1,5 @@
 import ./fixtures { dry_season, season_of, small_plot, turns_on }
-import ./model { random_grove, slow_plan }
+import ./model { any_grove, slow_plan, with_each_batch }
 
 fn dry_season_with(ration: grove.Count, turns_per_day: grove.Count? = none) -> Season {
   var season = dry_season()
@@ -44,7 +44,7 @@ test "with no ration, no room, no water days or no plots, nothing is spent" {
 }
 
 test "matches a planner that tries everything each time" (seed: u64) {
-  (plots, season) = random_grove(seed)
+  (plots, season) = any_grove(seed)
   expect plan(plots, season) == slow_plan(plots, season)
 }
 
@@ -60,8 +60,20 @@ fn expect_no_wasted_turn(plots: [Plot], season: Season) {
 }
 
 test "every turn on the calendar saves oil" (seed: u64) {
-  (plots, season) = random_grove(seed)
+  (plots, season) = any_grove(seed)
   expect_no_wasted_turn(plots, season)
+}
+
+test "no water is left over while some of it would save a litre" (seed: u64) {
+  (plots, season) = any_grove(seed)
+  calendar = plan(plots, season)
+  for at, plot in plots {
+    for start in 0..season.days.size {
+      for wetter in with_each_batch(season, calendar, at, start) {
+        expect loss(plot, season, calendar[at]) - loss(plot, season, wetter[at]) < 1000
+      }
+    }
+  }
 }
 
 const needless_grove: [u8] = embed "samples/needless_turn.json"
