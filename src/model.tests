@@ -126,7 +126,9 @@ pub fn random_dry_grove(seed: u64) -> (List<Plot>, Season) {
       top.moisture_pct = soil.Percent.units(top.wilting_point_pct.units - dryness)
     }
 
-    if rng.below(4) == 0 { plot.oil_litres = grove.Litres.units(plot.oil_litres.units / 50) }
+    if rng.below(4) == 0 {
+      plot.oil_litres = grove.Litres.units(plot.oil_litres.units / 50)
+    }
   }
 
   if rng.below(3) > 0 {
@@ -221,7 +223,28 @@ pub fn with_each_batch(
   choices
 }
 
-// Tries every turn on the whole grove each time, and remembers nothing.
+// Returns the calendar with the batch that saves the most per turn, out of each plot's smallest
+// from each day that saves a litre.
+fn with_best_batch(plots: [Plot], season: Season, calendar: [List<Size>]) -> List<List<Size>>? {
+  before = grove_loss(plots, season, calendar)
+  var best: List<List<Size>>? = none, best_saving = 0, best_size = 1
+  for plot in 0..plots.size {
+    for start in 0..season.days.size {
+      choices = with_each_batch(season, calendar, plot, start)
+      choice =
+        choices.first_where(one => before - grove_loss(plots, season, one) >= 1000) else continue
+      saving = before - grove_loss(plots, season, choice)
+      size = choice[plot].sum() - calendar[plot].sum()
+      if saving * best_size > best_saving * size {
+        (best, best_saving, best_size) = (choice, saving, size)
+      }
+    }
+  }
+
+  best
+}
+
+// Tries every turn on the whole grove each time, then every batch, and remembers nothing.
 pub fn slow_plan(plots: [Plot], season: Season) -> List<List<Size>> {
   var calendar = plots.map(_ => season.days.map(_ => Size(0)))
   while calendar.sum(turns => turns.sum()) < season.water.ration {
@@ -236,8 +259,12 @@ pub fn slow_plan(plots: [Plot], season: Season) -> List<List<Size>> {
     }
 
     best = choices.find_min_by(choice => grove_loss(plots, season, choice)) else panic("not empty")
-    if best == 0 { break }
-    calendar = choices[best]
+    if best > 0 {
+      calendar = choices[best]
+    } else {
+      calendar = with_best_batch(plots, season, calendar) else break
+    }
+
     while without_a_needless_turn(plots, season, calendar) is some(fewer) { calendar = fewer }
   }
 

@@ -1,7 +1,9 @@
-// Spends the ration one turn at a time, each where it saves the most oil.
+// Spends the ration one turn at a time, each where it saves the most oil. When no single turn saves
+// any, it spends a batch of them.
 part schedule_terms
 
-import ./grove { Plot }
+import ./batch { Batch }
+import ./grove { Count, Plot }
 import ./harvest { loss }
 import ./season { Season }
 
@@ -160,22 +162,56 @@ fn Planner.spend(edit self, turn: Turn) {
 
   claim @loss_of(turn.plot) <= (old self).loss_of(turn.plot) - (old self).saving_of(turn)
 
-  @calendar[turn.plot][turn.day] += 1
-  @spent_on[turn.day] += 1
-  @spent += 1
+  @give(turn.plot, with_turn(no_turns(@season), turn.day))
+}
+
+// Adds to a plot's turns on each day.
+fn Planner.give(edit self, plot: Size, added: [Size]) {
+  for day, count in added {
+    @calendar[plot][day] += count
+    @spent_on[day] += count
+    @spent += count
+  }
 
   // Later turns can do all of an earlier one's work, and then it goes back to the ration. Planning
-  // still ends, since spending a turn lowers the loss and taking one back never raises it.
-  while needless_day(@plots[turn.plot], @season, @calendar[turn.plot]) is some(day) {
-    decreases @calendar[turn.plot].sum()
-    invariant @loss_of(turn.plot) <= (old self).loss_of(turn.plot) - (old self).saving_of(turn)
+  // still ends, since spending turns lowers the loss and taking one back never raises it.
+  while needless_day(@plots[plot], @season, @calendar[plot]) is some(day) {
+    decreases @calendar[plot].sum()
 
-    @calendar[turn.plot][day] -= 1
+    @calendar[plot][day] -= 1
     @spent_on[day] -= 1
     @spent -= 1
   }
 
-  @savings[turn.plot] = savings_of(@plots[turn.plot], @season, @calendar[turn.plot])
+  @savings[plot] = savings_of(@plots[plot], @season, @calendar[plot])
+}
+
+fn Planner.left(self) -> Count { @season.water.ration - @spent }
+
+// Returns the number of turns that each day can still take.
+fn Planner.room(self) -> List<Count> {
+  List.filled_by(@season.days.size, day => {
+    if not is_water_day(@season, day) { return 0 }
+    if @season.water.turns_per_day is some(limit) { limit - @spent_on[day] } else { @left() }
+  })
+}
+
+// Returns the plot whose batch saves the most per turn, and that batch's turns on each day. A tie
+// goes to the earlier plot, and then the earlier start.
+fn Planner.best_batch(self) -> (Size, Turns)? {
+  room = @room()
+  var best: Batch? = none, choice: (Size, Turns)? = none
+  for at, plot in @plots {
+    for start in 0..room.size {
+      if room[start] == 0 { continue }
+      largest = batch.largest_from(start, room, @left())
+      found = batch.smallest(plot, @season, @calendar[at], largest) else continue
+      if best is some(rival) and not found.saves_more_per_turn(rival) { continue }
+      (best, choice) = (found, (at, found.turns(plot, @season, largest)))
+    }
+  }
+
+  choice
 }
 
 // Returns each plot's turns.
@@ -216,15 +252,18 @@ pub fn plan(plots: [Plot], season: Season) -> List<Turns> {
 
     decreases ceilings.sum()
 
-    turn = planner.best_turn() else {
+    if planner.best_turn() is some(turn) {
+      planner.spend(turn)
+      prove planner.loss_of(turn.plot) >= 0
+      spec ceilings[turn.plot] -= 1
+    } else if planner.best_batch() is some((plot, added)) {
+      planner.give(plot, added)
+      spec ceilings[plot] -= 1
+    } else {
       // This is the only way to stop with turns left over.
       prove no_turn_saves_more(0, plots, season, planner.calendar)
       break
     }
-
-    planner.spend(turn)
-    prove planner.loss_of(turn.plot) >= 0
-    spec ceilings[turn.plot] -= 1
   }
 
   planner.calendar

@@ -80,6 +80,8 @@ pub fn Soil.stored(self) -> Water { @slices.sum(slice => slice.water) }
 // The same total for claims, where it can't overflow.
 pub spec fn Soil.total(self) -> Int { @slices.sum(slice => slice.water) }
 
+pub fn Soil.capacity(self) -> Water { @slices.sum(slice => slice.capacity) }
+
 // Pours water on the top, and returns what drains from the bottom.
 pub fn Soil.soak(edit self, inflow: Water) -> Water {
   claim @total() == (old self).total() + inflow - result

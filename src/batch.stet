@@ -1,0 +1,79 @@
+// Finds the fewest turns that save one plot a litre together, where one alone saves nothing.
+//
+// `largest` is always the largest batch that may start on some day, as its number of turns on each
+// day of the season. Any other batch with that start is the first part of it.
+import ./grove { Count, Plot }
+import ./harvest { loss }
+import ./ledger { turn_depth }
+import ./season { Season }
+import ./soil { Soil }
+import ./units { Millilitres }
+
+const litre: Millilitres = 1000
+
+pub data Batch { last_day: Size, on_last_day: Count, size: Count, saving: Millilitres }
+
+pub fn Batch.saves_more_per_turn(self, other: Batch) -> Bool {
+  i128(@saving) * other.size > i128(other.saving) * @size
+}
+
+// `room` has the number of turns that each day can still take, and `left` is the rest of the
+// ration.
+pub fn largest_from(start: Size, room: [Count], left: Count) -> List<Count> {
+  var largest: List<Count> = List.filled(room.size, 0), unplaced = left
+  for day in start..room.size {
+    largest[day] = min(room[day], unplaced)
+    unplaced -= largest[day]
+  }
+
+  largest
+}
+
+// Returns the most turns that can matter on one day. They would fill even an empty soil, so any
+// more just drain. This keeps a huge ration from making the search long, or the water overflow.
+fn most_in_a_day(plot: Plot, season: Season) -> Size {
+  depth = turn_depth(plot, season.water)
+  if depth == 0 { return 0 }
+  Soil.new(plot.layers, plot.root_depth_cm).capacity().ceil_div(depth)
+}
+
+// Returns the batch's turns on each day. It leaves out those that could only drain, since they
+// would go straight back to the ration.
+pub fn Batch.turns(self, plot: Plot, season: Season, largest: [Count]) -> List<Size> {
+  most = most_in_a_day(plot, season)
+  List.filled_by(largest.size, day => {
+    count = if day < @last_day { largest[day] } else if day == @last_day { @on_last_day } else { 0 }
+    min(count, most)
+  })
+}
+
+// Whether no part of `largest` is worth trying. More water never costs oil, except by the model's
+// rounding, so this asks about twice the water to leave a margin for that.
+fn is_hopeless(plot: Plot, season: Season, turns: [Size], largest: [Count]) -> Bool {
+  most = most_in_a_day(plot, season)
+  flooded: List<Size> = List.filled_by(turns.size, day => turns[day] + 2 * min(largest[day], most))
+  loss(plot, season, turns) - loss(plot, season, flooded) < litre
+}
+
+// Returns the smallest batch that saves a litre, on top of the plot's `turns`. Rounding can make a
+// batch save a little less than a smaller one, so halving the sizes could miss it. The planner only
+// asks once no single turn saves anything, so the batch has at least two.
+pub fn smallest(plot: Plot, season: Season, turns: [Size], largest: [Count]) -> Batch? {
+  if is_hopeless(plot, season, turns, largest) { return none }
+  most = most_in_a_day(plot, season)
+  current = loss(plot, season, turns)
+  var wetter = copy turns, placed = 0
+  for day, room in largest {
+    for count in 1..=min(room, most) {
+      wetter[day] += 1
+      saving = current - loss(plot, season, wetter)
+      if saving >= litre {
+        return Batch { last_day: day, on_last_day: count, size: placed + count, saving }
+      }
+    }
+
+    placed += room
+  }
+
+  none
+}
