@@ -1,5 +1,6 @@
-import ./grove { Plot }
+import ./grove { Count, Plot }
 import ./season { Season }
+import ./soil { Percent }
 import ./weather
 
 // A grove that is small enough to work out by hand. Its one plot's roots can reach 100 mm of water,
@@ -56,4 +57,34 @@ pub fn small_plot() -> Plot { grove.parse(small_grove).plots[0] }
 // Returns the number of turns on each day of May, given the dates that have one.
 pub fn turns_on(dates: [Int]) -> List<Size> {
   List.filled_by(30, day => dates.count(date => date == day + 1))
+}
+
+// A plot of 10 ha whose 10 cm of soil are at the wilting point at 14%. A percent is a millimetre.
+pub fn thin_plot(name: Str, moisture_pct: Percent = 8) -> Plot {
+  Plot {
+    name,
+    hectares: 10,
+    oil_litres: 10_000,
+    root_depth_cm: 10,
+    crop_coefficient: 0.5,
+    evaporation_coefficient: 0,
+    layers: [
+      soil.Layer { thickness_cm: 10, field_capacity_pct: 30, wilting_point_pct: 14, moisture_pct },
+    ],
+  }
+}
+
+// The first six days of May, with two for each stage. A `thin_plot` wants 2 mm a day, and a turn
+// gives it 3.
+pub fn short_season(ration: Count, dates: [Int], turns_per_day: Count? = none) -> Season {
+  may = dry_season().days.map(day => day.date)
+  crop = grove.Crop {
+    flowering: grove.Period { from: may[0], to: may[1], sensitivity: 0.4 },
+    pit_hardening: grove.Period { from: may[2], to: may[3], sensitivity: 0.2 },
+    oil_formation: grove.Period { from: may[4], to: may[5], sensitivity: 0.6 },
+    depletion_fraction: 1,
+  }
+
+  water = grove.Supply { ration, turn_m3: 300, days: dates.map(at => may[at - 1]), turns_per_day }
+  Season.new(crop, water, may[..6].map(date => weather.Weather { date, rain: 0, et0: 4000 }))
 }
