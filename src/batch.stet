@@ -13,6 +13,12 @@ const litre: Millilitres = 1000
 
 pub data Batch { last_day: Size, on_last_day: Count, size: Count, saving: Millilitres }
 
+// What is known of one plot's batches from one start.
+pub type Finding =
+  | smallest(Batch)  // the smallest that saves a litre
+  | all_fall_short
+  | hopeless  // and so is any start that has no more turns on any day
+
 pub fn Batch.saves_more_per_turn(self, other: Batch) -> Bool {
   i128(@saving) * other.size > i128(other.saving) * @size
 }
@@ -55,11 +61,11 @@ fn is_hopeless(plot: Plot, season: Season, turns: [Size], largest: [Count]) -> B
   loss(plot, season, turns) - loss(plot, season, flooded) < litre
 }
 
-// Returns the smallest batch that saves a litre, on top of the plot's `turns`. Rounding can make a
-// batch save a little less than a smaller one, so halving the sizes could miss it. The planner only
-// asks once no single turn saves anything, so the batch has at least two.
-pub fn smallest(plot: Plot, season: Season, turns: [Size], largest: [Count]) -> Batch? {
-  if is_hopeless(plot, season, turns, largest) { return none }
+// Looks for the smallest batch that saves a litre, on top of the plot's `turns`. Rounding can make
+// a batch save a little less than a smaller one, so halving the sizes could miss it. The planner
+// only asks once no single turn saves anything, so the batch has at least two.
+pub fn weigh(plot: Plot, season: Season, turns: [Size], largest: [Count]) -> Finding {
+  if is_hopeless(plot, season, turns, largest) { return :hopeless }
   most = most_in_a_day(plot, season)
   current = loss(plot, season, turns)
   var wetter = copy turns, placed = 0
@@ -68,12 +74,12 @@ pub fn smallest(plot: Plot, season: Season, turns: [Size], largest: [Count]) -> 
       wetter[day] += 1
       saving = current - loss(plot, season, wetter)
       if saving >= litre {
-        return Batch { last_day: day, on_last_day: count, size: placed + count, saving }
+        return :smallest(Batch { last_day: day, on_last_day: count, size: placed + count, saving })
       }
     }
 
     placed += room
   }
 
-  none
+  :all_fall_short
 }

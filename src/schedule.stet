@@ -2,9 +2,9 @@
 // any, it spends a batch of them.
 part schedule_terms
 
-import ./batch { Batch }
 import ./grove { Count, Plot }
 import ./harvest { loss }
+import ./offers { Offers }
 import ./season { Season }
 
 // One plot's number of turns on each day of the season.
@@ -196,24 +196,6 @@ fn Planner.room(self) -> List<Count> {
   })
 }
 
-// Returns the plot whose batch saves the most per turn, and that batch's turns on each day. A tie
-// goes to the earlier plot, and then the earlier start.
-fn Planner.best_batch(self) -> (Size, Turns)? {
-  room = @room()
-  var best: Batch? = none, choice: (Size, Turns)? = none
-  for at, plot in @plots {
-    for start in 0..room.size {
-      if room[start] == 0 { continue }
-      largest = batch.largest_from(start, room, @left())
-      found = batch.smallest(plot, @season, @calendar[at], largest) else continue
-      if best is some(rival) and not found.saves_more_per_turn(rival) { continue }
-      (best, choice) = (found, (at, found.turns(plot, @season, largest)))
-    }
-  }
-
-  choice
-}
-
 // Returns each plot's turns.
 pub fn plan(plots: [Plot], season: Season) -> List<Turns> {
   claim terminates
@@ -239,7 +221,7 @@ pub fn plan(plots: [Plot], season: Season) -> List<Turns> {
     loss(plot, season, result[at]) <= loss(plot, season, no_turns(season))
   }
 
-  var planner = Planner.new(plots, season)
+  var planner = Planner.new(plots, season), batches = Offers.new()
 
   // Each plot's loss stays under its ceiling, and every turn lowers one ceiling.
   spec var ceilings = plots.map(plot => plot.oil_litres.units)
@@ -256,14 +238,18 @@ pub fn plan(plots: [Plot], season: Season) -> List<Turns> {
       planner.spend(turn)
       prove planner.loss_of(turn.plot) >= 0
       spec ceilings[turn.plot] -= 1
-    } else if planner.best_batch() is some((plot, added)) {
-      planner.give(plot, added)
-      spec ceilings[plot] -= 1
-    } else {
+      continue
+    }
+
+    batches = batches.updated(plots, season, planner.calendar, planner.room(), planner.left())
+    choice = batches.best(plots, season) else {
       // This is the only way to stop with turns left over.
       prove no_turn_saves_more(0, plots, season, planner.calendar)
       break
     }
+
+    planner.give(choice.plot, choice.turns)
+    spec ceilings[choice.plot] -= 1
   }
 
   planner.calendar
