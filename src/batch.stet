@@ -43,6 +43,16 @@ fn most_in_a_day(plot: Plot, season: Season) -> Size {
   Soil.new(plot.layers, plot.root_depth_cm).capacity().ceil_div(depth)
 }
 
+// Returns how many more turns the plot could get, on any days, and still have its topsoil no wetter
+// than the wilting point when the last stage ends. So few can't save anything.
+fn too_few(plot: Plot, season: Season, turns: [Size]) -> Size {
+  depth = turn_depth(plot, season.water)
+  if depth == 0 { return 0 }
+  rain = season.days.sum(day => if day.date <= season.crop.oil_formation.to { day.rain } else { 0 })
+  shortfall = Soil.new(plot.layers, plot.root_depth_cm).top_shortfall() - rain
+  max(shortfall / depth - turns.sum(), 0)
+}
+
 // Returns the batch's turns on each day. It leaves out those that could only drain, since they
 // would go straight back to the ration.
 pub fn Batch.turns(self, plot: Plot, season: Season, largest: [Count]) -> List<Size> {
@@ -53,31 +63,35 @@ pub fn Batch.turns(self, plot: Plot, season: Season, largest: [Count]) -> List<S
   })
 }
 
-// Whether no part of `largest` is worth trying. More water never costs oil, except by the model's
-// rounding, so this asks about twice the water to leave a margin for that.
-fn is_hopeless(plot: Plot, season: Season, turns: [Size], largest: [Count]) -> Bool {
+fn with_twice(plot: Plot, season: Season, turns: [Size], largest: [Count]) -> List<Size> {
   most = most_in_a_day(plot, season)
-  flooded: List<Size> = List.filled_by(turns.size, day => turns[day] + 2 * min(largest[day], most))
-  loss(plot, season, turns) - loss(plot, season, flooded) < litre
+  List.filled_by(turns.size, day => turns[day] + 2 * min(largest[day], most))
 }
 
 // Looks for the smallest batch that saves a litre, on top of the plot's `turns`. Rounding can make
 // a batch save a little less than a smaller one, so halving the sizes could miss it. The planner
 // only asks once no single turn saves anything, so the batch has at least two.
 pub fn weigh(plot: Plot, season: Season, turns: [Size], largest: [Count]) -> Finding {
-  if is_hopeless(plot, season, turns, largest) { return :hopeless }
-  most = most_in_a_day(plot, season)
   current = loss(plot, season, turns)
+
+  // More water never costs oil, except by rounding. Twice the water leaves a margin for that.
+  if current - loss(plot, season, with_twice(plot, season, turns, largest)) < litre {
+    return :hopeless
+  }
+
+  most = most_in_a_day(plot, season)
+  skipped = too_few(plot, season, turns)
   var wetter = copy turns, placed = 0
   for day, room in largest {
-    for count in 1..=min(room, most) {
-      wetter[day] += 1
+    for count in max(skipped - placed, 0) + 1..=min(room, most) {
+      wetter[day] = turns[day] + count
       saving = current - loss(plot, season, wetter)
       if saving >= litre {
         return :smallest(Batch { last_day: day, on_last_day: count, size: placed + count, saving })
       }
     }
 
+    wetter[day] = turns[day] + min(room, most)
     placed += room
   }
 

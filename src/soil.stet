@@ -82,6 +82,9 @@ pub spec fn Soil.total(self) -> Int { @slices.sum(slice => slice.water) }
 
 pub fn Soil.capacity(self) -> Water { @slices.sum(slice => slice.capacity) }
 
+// Returns how much the top of the soil soaks up before the roots or the air can take any of it.
+pub fn Soil.top_shortfall(self) -> Water { max(@slices[0].wilting - @slices[0].water, 0) }
+
 // Pours water on the top, and returns what drains from the bottom.
 pub fn Soil.soak(edit self, inflow: Water) -> Water {
   claim @total() == (old self).total() + inflow - result

@@ -1,0 +1,70 @@
+import random
+import ./fixtures { short_season, thin_plot }
+import ./model { random_dry_grove }
+import ./schedule { no_turns }
+
+test "the largest batch takes each day's room until the ration runs out" {
+  expect largest_from(1, [5, 2, 0, 3, 3], 6) == [0, 2, 0, 3, 1]
+  expect largest_from(1, [5, 2, 0, 3, 3], 99) == [0, 2, 0, 3, 3]
+}
+
+test "a batch counts if it saves exactly a litre" {
+  // Three turns save 9.6% of the crop.
+  season = short_season(3, [1])
+  enough = Plot { ..thin_plot("Bour"), oil_litres: 10.418 }
+  expect weigh(enough, season, no_turns(season), [3, 0, 0, 0, 0, 0])
+    == :smallest(Batch { last_day: 0, on_last_day: 3, size: 3, saving: 1000 })
+
+  too_little = Plot { ..enough, oil_litres: 10.4 }
+  expect weigh(too_little, season, no_turns(season), [3, 0, 0, 0, 0, 0]) is :all_fall_short
+}
+
+test "turns that could only drain count toward a batch's size, but aren't put on the calendar" {
+  // The 4th's water is gone by the 5th, and either day alone saves less than a litre.
+  var plot = Plot { ..thin_plot("Bour"), oil_litres: 7 }
+  var season = short_season(Int.max_value(), [4, 5])
+  plot.layers[0].field_capacity_pct = 16
+  largest: List<Count> = [0, 0, 0, 1_000_000_000_000, 1_000_000_000_000, 0]
+  :smallest(found) = weigh(plot, season, no_turns(season), largest) else panic("no batch")
+  expect found.size == 1_000_000_000_001
+    and found.turns(plot, season, largest) == [0, 0, 0, 6, 1, 0]
+}
+
+test "turns too shallow to measure save nothing" {
+  var season = short_season(Int.max_value(), [1])
+  season.water.turn_m3 = 0.001
+  expect weigh(thin_plot("Bour"), season, no_turns(season), [Int.max_value(), 0, 0, 0, 0, 0])
+    is :hopeless
+}
+
+// Tries every size, with none of `weigh`'s shortcuts.
+fn slow_smallest(plot: Plot, season: Season, turns: [Size], largest: [Count]) -> Batch? {
+  current = loss(plot, season, turns)
+  var wetter = copy turns, size = 0
+  for day, room in largest {
+    for count in 1..=room {
+      wetter[day] += 1
+      size += 1
+      saving = current - loss(plot, season, wetter)
+      if saving >= 1000 {
+        return Batch { last_day: day, on_last_day: count, size, saving }
+      }
+    }
+  }
+
+  none
+}
+
+test "finds the batch that trying every size would, however shallow the turns" (seed: u64) {
+  (plots, drawn) = random_dry_grove(seed)
+  var rng = random.new(seed), season = copy drawn, plot = copy plots[0], turns = no_turns(drawn)
+  season.water.turn_m3 = grove.CubicMetres.units(10 << rng.below(15))
+  plot.oil_litres = grove.Litres.units(plot.oil_litres.units << rng.below(6))
+  turns[rng.below(turns.size)] = rng.below(3)
+  limit = 1 << rng.below(10)
+  room: List<Count> = season.days.map(_ => if rng.below(3) == 0 { rng.below(limit + 1) } else { 0 })
+  largest = largest_from(rng.below(room.size), room, rng.below(600))
+
+  found = if weigh(plot, season, turns, largest) is :smallest(batch) { batch } else { none }
+  expect found == slow_smallest(plot, season, turns, largest)
+}
