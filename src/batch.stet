@@ -2,14 +2,18 @@
 //
 // `largest` is always the largest batch that may start on some day, as its number of turns on each
 // day of the season. Any other batch with that start is the first part of it.
-import ./grove { Count, Plot }
+import ./grove { Count, Plot, Stage }
 import ./harvest { loss }
 import ./ledger { turn_depth }
 import ./season { Season }
 import ./soil { Soil }
-import ./units { Millilitres }
+import ./units { Millilitres, Water }
 
 const litre: Millilitres = 1000
+
+// More water never leaves the trees thirstier, except by the model's rounding. That seldom comes to
+// more than half of this in a stage.
+const rounding: Water = 10
 
 pub data Batch { last_day: Size, on_last_day: Count, size: Count, saving: Millilitres }
 
@@ -63,35 +67,68 @@ pub fn Batch.turns(self, plot: Plot, season: Season, largest: [Count]) -> List<S
   })
 }
 
-fn with_twice(plot: Plot, season: Season, turns: [Size], largest: [Count]) -> List<Size> {
-  most = most_in_a_day(plot, season)
-  List.filled_by(turns.size, day => turns[day] + 2 * min(largest[day], most))
+// Returns the oil that `rounding` is worth in all the stages together.
+fn rounding_in_oil(plot: Plot, season: Season) -> Int {
+  Stage.all.sum(stage => {
+    et0 = season.days.sum(day => if day.stage == stage { day.et0 } else { 0 })
+    demand = et0 * plot.crop_coefficient.units / 1000
+    at_stake = plot.oil_litres.units * season.crop.period(stage).sensitivity.units / 1000
+    if demand == 0 { 0 } else { (at_stake * rounding).ceil_div(demand) }
+  })
 }
 
-// Looks for the smallest batch that saves a litre, on top of the plot's `turns`. Rounding can make
-// a batch save a little less than a smaller one, so halving the sizes could miss it. The planner
-// only asks once no single turn saves anything, so the batch has at least two.
-pub fn weigh(plot: Plot, season: Season, turns: [Size], largest: [Count]) -> Finding {
-  current = loss(plot, season, turns)
-
-  // More water never costs oil, except by rounding. Twice the water leaves a margin for that.
-  if current - loss(plot, season, with_twice(plot, season, turns, largest)) < litre {
-    return :hopeless
+// Returns `from`, or a later count up to `to` that is far short, and within a few of the last such.
+fn leap(from: Size, to: Size, is_far_short: fn(Size) -> Bool) -> Size {
+  var count = from, stride = 4
+  while count + stride <= to and is_far_short(count + stride) {
+    count += stride
+    stride *= 2
   }
 
+  while stride > 4 {
+    stride /= 2
+    if count + stride <= to and is_far_short(count + stride) { count += stride }
+  }
+
+  count
+}
+
+fn with_more(turns: [Size], day: Size, count: Size) -> List<Size> {
+  var more = copy turns
+  more[day] += count
+  more
+}
+
+// Looks for the smallest batch that saves a litre, on top of the plot's `turns`. The planner only
+// asks once no single turn saves anything, so the batch has at least two.
+//
+// Rounding can make a batch save a little less than a smaller one, so halving the sizes could miss
+// the smallest. This leaps only over those that fall far short, and tries the rest in order.
+pub fn weigh(plot: Plot, season: Season, turns: [Size], largest: [Count]) -> Finding {
+  current = loss(plot, season, turns)
   most = most_in_a_day(plot, season)
+
+  // Twice the water leaves a margin for rounding.
+  flooded: List<Size> = List.filled_by(turns.size, day => turns[day] + 2 * min(largest[day], most))
+  if current - loss(plot, season, flooded) < litre { return :hopeless }
+
   skipped = too_few(plot, season, turns)
+  far_short = litre - rounding_in_oil(plot, season)
   var wetter = copy turns, placed = 0
   for day, room in largest {
-    for count in max(skipped - placed, 0) + 1..=min(room, most) {
-      wetter[day] = turns[day] + count
-      saving = current - loss(plot, season, wetter)
+    poured = min(room, most)
+    passed = leap(max(skipped - placed, 0), poured, count => {
+      current - loss(plot, season, with_more(wetter, day, count)) < far_short
+    })
+
+    for count in passed + 1..=poured {
+      saving = current - loss(plot, season, with_more(wetter, day, count))
       if saving >= litre {
         return :smallest(Batch { last_day: day, on_last_day: count, size: placed + count, saving })
       }
     }
 
-    wetter[day] = turns[day] + min(room, most)
+    wetter[day] += poured
     placed += room
   }
 
