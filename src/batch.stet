@@ -57,14 +57,22 @@ fn too_few(plot: Plot, season: Season, turns: [Size]) -> Size {
   max(shortfall / depth - turns.sum(), 0)
 }
 
-// Returns the batch's turns on each day. It leaves out those that could only drain, since they
-// would go straight back to the ration.
-pub fn Batch.turns(self, plot: Plot, season: Season, largest: [Count]) -> List<Size> {
-  most = most_in_a_day(plot, season)
+// Returns the turns on each day of the batch that ends as given. It leaves out those that could
+// only drain, since they would go straight back to the ration.
+fn turns_until(last_day: Size, on_last_day: Count, largest: [Count], most: Size) -> List<Size> {
   List.filled_by(largest.size, day => {
-    count = if day < @last_day { largest[day] } else if day == @last_day { @on_last_day } else { 0 }
+    count = if day < last_day { largest[day] } else if day == last_day { on_last_day } else { 0 }
     min(count, most)
   })
+}
+
+pub fn Batch.turns(self, plot: Plot, season: Season, largest: [Count]) -> List<Size> {
+  turns_until(@last_day, @on_last_day, largest, most_in_a_day(plot, season))
+}
+
+pub fn loss_with(plot: Plot, season: Season, turns: [Size], added: [Size]) -> Int {
+  both: List<Size> = List.filled_by(turns.size, day => turns[day] + added[day])
+  loss(plot, season, both)
 }
 
 // Returns the oil that `rounding` is worth in all the stages together.
@@ -93,12 +101,6 @@ fn leap(from: Size, to: Size, is_far_short: fn(Size) -> Bool) -> Size {
   count
 }
 
-fn with_more(turns: [Size], day: Size, count: Size) -> List<Size> {
-  var more = copy turns
-  more[day] += count
-  more
-}
-
 // Looks for the smallest batch that saves a litre, on top of the plot's `turns`. The planner only
 // asks once no single turn saves anything, so the batch has at least two.
 //
@@ -107,28 +109,32 @@ fn with_more(turns: [Size], day: Size, count: Size) -> List<Size> {
 pub fn weigh(plot: Plot, season: Season, turns: [Size], largest: [Count]) -> Finding {
   current = loss(plot, season, turns)
   most = most_in_a_day(plot, season)
+  far_short = litre - rounding_in_oil(plot, season)
 
-  // Twice the water leaves a margin for rounding.
-  flooded: List<Size> = List.filled_by(turns.size, day => turns[day] + 2 * min(largest[day], most))
-  if current - loss(plot, season, flooded) < litre { return :hopeless }
+  // If the largest batch is short only by what rounding could explain, a smaller one might not be.
+  // They are all tried then, unless even filling the soil on each of its days would fall short.
+  at_most = current - loss_with(plot, season, turns, turns_until(largest.size, 0, largest, most))
+  if at_most < far_short { return :hopeless }
+  if at_most < litre {
+    filling: List<Size> = largest.map(count => if count > 0 { most } else { 0 })
+    if current - loss_with(plot, season, turns, filling) < litre { return :hopeless }
+  }
 
   skipped = too_few(plot, season, turns)
-  far_short = litre - rounding_in_oil(plot, season)
-  var wetter = copy turns, placed = 0
+  var placed = 0
   for day, room in largest {
     poured = min(room, most)
     passed = leap(max(skipped - placed, 0), poured, count => {
-      current - loss(plot, season, with_more(wetter, day, count)) < far_short
+      current - loss_with(plot, season, turns, turns_until(day, count, largest, most)) < far_short
     })
 
     for count in passed + 1..=poured {
-      saving = current - loss(plot, season, with_more(wetter, day, count))
+      saving = current - loss_with(plot, season, turns, turns_until(day, count, largest, most))
       if saving >= litre {
         return :smallest(Batch { last_day: day, on_last_day: count, size: placed + count, saving })
       }
     }
 
-    wetter[day] += poured
     placed += room
   }
 

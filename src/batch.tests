@@ -1,5 +1,5 @@
 import random
-import ./fixtures { short_season, thin_plot }
+import ./fixtures { season_of, short_season, thin_plot, turns_on }
 import ./model { random_dry_grove }
 import ./schedule { no_turns }
 
@@ -67,4 +67,19 @@ test "finds the batch that trying every size would, however shallow the turns" (
 
   found = if weigh(plot, season, turns, largest) is :smallest(batch) { batch } else { none }
   expect found == slow_smallest(plot, season, turns, largest)
+}
+
+const rounded_grove: [u8] = embed "samples/rounded_batch.json"
+const rounded_weather: [u8] = embed "samples/rounded_batch.csv"
+
+test "finds a batch that saves a litre, though by rounding a larger one doesn't" {
+  plot = grove.parse(rounded_grove.utf8_lossy()).plots[0]
+  season = season_of(rounded_grove.utf8_lossy(), rounded_weather.utf8_lossy())
+  turns = turns_on([2])[..18]
+  largest: List<Count> = List.filled_by(18, day => if day == 7 { 36 } else { 0 })
+  expect weigh(plot, season, turns, largest)
+    == :smallest(Batch { last_day: 7, on_last_day: 22, size: 22, saving: 1063 })
+
+  all = List.filled_by(18, day => Size(turns[day] + largest[day]))
+  expect loss(plot, season, turns) - loss(plot, season, all) < 1000
 }
