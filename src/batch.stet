@@ -21,15 +21,40 @@ pub data Batch { last_day: Size, on_last_day: Count, size: Count, saving: Millil
 pub type Finding =
   | smallest(Batch)  // the smallest that saves a litre
   | all_fall_short
-  | hopeless  // and so is any start that has no more turns on any day
+  | hopeless  // none saves a litre, and none will while no day of `largest` gains a turn
 
 pub fn Batch.saves_more_per_turn(self, other: Batch) -> Bool {
   i128(@saving) * other.size > i128(other.saving) * @size
 }
 
+// Whether these turns on each day keep within the room and the ration.
+pub spec fn fits(added: [Int], room: [Count], left: Count) -> Bool {
+  added.size == room.size
+    and added.sum() <= left
+    and every day, count in added { 0 <= count <= room[day] }
+}
+
+// Whether the batch is a part of `largest`, and saves the plot what it says, which is a litre or
+// more.
+pub spec fn Batch.is_true_of(
+  self,
+  plot: Plot,
+  season: Season,
+  turns: [Size],
+  largest: [Count],
+) -> Bool {
+  @last_day < largest.size
+    and @on_last_day <= largest[@last_day]
+    and @saving >= 1000
+    and @saving
+      == loss(plot, season, turns) - loss_with(plot, season, turns, @turns(plot, season, largest))
+}
+
 // `room` has the number of turns that each day can still take, and `left` is the rest of the
 // ration.
 pub fn largest_from(start: Size, room: [Count], left: Count) -> List<Count> {
+  claim fits(result, room, left)
+
   var largest: List<Count> = List.filled(room.size, 0), unplaced = left
   for day in start..room.size {
     largest[day] = min(room[day], unplaced)
@@ -60,6 +85,14 @@ fn too_few(plot: Plot, season: Season, turns: [Size]) -> Size {
 // Returns the turns on each day of the batch that ends as given. It leaves out those that could
 // only drain, since they would go straight back to the ration.
 fn turns_until(last_day: Size, on_last_day: Count, largest: [Count], most: Size) -> List<Size> {
+  claim result.size == largest.size
+  claim every day, count in result {
+    count == min(
+      if day < last_day { largest[day] } else if day == last_day { on_last_day } else { 0 },
+      most,
+    )
+  }
+
   List.filled_by(largest.size, day => {
     count = if day < last_day { largest[day] } else if day == last_day { on_last_day } else { 0 }
     min(count, most)
@@ -70,9 +103,16 @@ pub fn Batch.turns(self, plot: Plot, season: Season, largest: [Count]) -> List<S
   turns_until(@last_day, @on_last_day, largest, most_in_a_day(plot, season))
 }
 
+pub fn with_added(turns: [Size], added: [Size]) -> List<Size> {
+  require added.size == turns.size
+  claim result.size == turns.size and result.sum() == turns.sum() + added.sum()
+  claim every day, count in result { count == turns[day] + added[day] }
+
+  List.filled_by(turns.size, day => turns[day] + added[day])
+}
+
 pub fn loss_with(plot: Plot, season: Season, turns: [Size], added: [Size]) -> Int {
-  both: List<Size> = List.filled_by(turns.size, day => turns[day] + added[day])
-  loss(plot, season, both)
+  loss(plot, season, with_added(turns, added))
 }
 
 // Returns the oil that `rounding` is worth in all the stages together.
@@ -89,6 +129,9 @@ fn rounding_in_oil(plot: Plot, season: Season) -> Int {
 fn leap(from: Size, to: Size, is_far_short: fn(Size) -> Bool) -> Size {
   var count = from, stride = 4
   while count + stride <= to and is_far_short(count + stride) {
+    invariant stride >= 4
+    decreases to - count
+
     count += stride
     stride *= 2
   }
@@ -107,6 +150,8 @@ fn leap(from: Size, to: Size, is_far_short: fn(Size) -> Bool) -> Size {
 // Rounding can make a batch save a little less than a smaller one, so halving the sizes could miss
 // the smallest. This leaps only over those that fall far short, and tries the rest in order.
 pub fn weigh(plot: Plot, season: Season, turns: [Size], largest: [Count]) -> Finding {
+  claim if result is :smallest(found) { found.is_true_of(plot, season, turns, largest) }
+
   current = loss(plot, season, turns)
   most = most_in_a_day(plot, season)
   far_short = litre - rounding_in_oil(plot, season)

@@ -2,6 +2,7 @@
 // any, it spends a batch of them.
 part schedule_terms
 
+import ./batch { loss_with, with_added }
 import ./grove { Count, Plot }
 import ./harvest { loss }
 import ./offers { Offers }
@@ -51,7 +52,9 @@ pub fn cost_of_missing(plot: Plot, season: Season, turns: [Size], day: Size) -> 
 // Returns the first day with a turn that the plot could miss at no cost.
 fn needless_day(plot: Plot, season: Season, turns: [Size]) -> Size? {
   claim if result is some(day) {
-    day < turns.size and turns[day] > 0 and cost_of_missing(plot, season, turns, day) <= 0
+    day < turns.size
+      and turns[day] > 0
+      and loss(plot, season, without_turn(turns, day)) <= loss(plot, season, turns)
   } else {
     wastes_nothing(plot, season, turns)
   }
@@ -165,22 +168,48 @@ fn Planner.spend(edit self, turn: Turn) {
   @give(turn.plot, with_turn(no_turns(@season), turn.day))
 }
 
+fn Planner.spend_batch(edit self, plot: Size, added: [Size]) {
+  // No single turn would save anything, and the batch saves a litre.
+  proved require no_turn_saves_more(0, @plots, @season, @calendar) and @can_take(plot, added)
+  proved require loss_with(@plots[plot], @season, @calendar[plot], added) + 1000 <= @loss_of(plot)
+  claim @plots == old @plots and @season == old @season
+  claim every at, turns in @calendar {
+    if at != plot { turns == (old @calendar)[at] }
+  }
+
+  claim @loss_of(plot) + 1000 <= (old self).loss_of(plot)
+
+  @give(plot, added)
+}
+
 // Adds to a plot's turns on each day.
 fn Planner.give(edit self, plot: Size, added: [Size]) {
-  for day, count in added {
-    @calendar[plot][day] += count
-    @spent_on[day] += count
-    @spent += count
+  proved require @can_take(plot, added)
+  claim @plots == old @plots and @season == old @season
+  claim every at, turns in @calendar {
+    if at != plot { turns == (old @calendar)[at] }
   }
+
+  claim every day, count in @calendar[plot] { count <= (old @calendar)[plot][day] + added[day] }
+  claim @loss_of(plot) <= loss_with(@plots[plot], @season, (old @calendar)[plot], added)
+
+  @calendar[plot] = with_added(@calendar[plot], added)
+  for day, count in added { @spent_on[day] += count }
+  @spent += added.sum()
+  spec loss_with_all = @loss_of(plot)
 
   // Later turns can do all of an earlier one's work, and then it goes back to the ration. Planning
   // still ends, since spending turns lowers the loss and taking one back never raises it.
   while needless_day(@plots[plot], @season, @calendar[plot]) is some(day) {
     decreases @calendar[plot].sum()
+    invariant @loss_of(plot) <= loss_with_all
 
+    spec fewer = without_turn(@calendar[plot], day)
+    prove loss(@plots[plot], @season, fewer) <= @loss_of(plot)
     @calendar[plot][day] -= 1
     @spent_on[day] -= 1
     @spent -= 1
+    prove @calendar[plot] == fewer
   }
 
   @savings[plot] = savings_of(@plots[plot], @season, @calendar[plot])
@@ -190,6 +219,9 @@ fn Planner.left(self) -> Count { @season.water.ration - @spent }
 
 // Returns the number of turns that each day can still take.
 fn Planner.room(self) -> List<Count> {
+  claim result.size == @season.days.size
+  claim every day, count in result { @has_room_for(day, count) }
+
   List.filled_by(@season.days.size, day => {
     if not is_water_day(@season, day) { return 0 }
     if @season.water.turns_per_day is some(limit) { limit - @spent_on[day] } else { @left() }
@@ -227,6 +259,7 @@ pub fn plan(plots: [Plot], season: Season) -> List<Turns> {
   spec var ceilings = plots.map(plot => plot.oil_litres.units)
   while planner.spent < season.water.ration {
     invariant ceilings.size == plots.size
+    invariant batches.is_true_of(plots, season)
     invariant every at, ceiling in ceilings { 0 <= ceiling and planner.loss_of(at) <= ceiling }
     invariant every at, plot in plots {
       planner.loss_of(at) <= loss(plot, season, no_turns(season))
@@ -241,14 +274,13 @@ pub fn plan(plots: [Plot], season: Season) -> List<Turns> {
       continue
     }
 
+    prove no_turn_saves_more(0, plots, season, planner.calendar)
     batches = batches.updated(plots, season, planner.calendar, planner.room(), planner.left())
-    choice = batches.best(plots, season) else {
-      // This is the only way to stop with turns left over.
-      prove no_turn_saves_more(0, plots, season, planner.calendar)
-      break
-    }
 
-    planner.give(choice.plot, choice.turns)
+    // This is the only way to stop with turns left over.
+    choice = batches.best(plots, season) else break
+    planner.spend_batch(choice.plot, choice.turns)
+    prove planner.loss_of(choice.plot) >= 0
     spec ceilings[choice.plot] -= 1
   }
 

@@ -54,6 +54,19 @@ spec fn Planner.wins_ties(self, turn: Turn) -> Bool {
   }
 }
 
+spec fn Planner.has_room_for(self, day: Int, count: Int) -> Bool {
+  (count == 0 or @season.water.days.has(@season.days[day].date))
+    and if @season.water.turns_per_day is some(limit) { @spent_on[day] + count <= limit }
+}
+
+// Whether these further turns keep within the ration, the water days and each day's limit.
+spec fn Planner.can_take(self, plot: Size, added: [Size]) -> Bool {
+  plot < @plots.size
+    and added.size == @season.days.size
+    and @spent + added.sum() <= @season.water.ration
+    and every day, count in added { @has_room_for(day, count) }
+}
+
 spec fn Planner.loss_of(self, plot: Size) -> Int { loss(@plots[plot], @season, @calendar[plot]) }
 
 // The rest describe the search of `savings`, in `best_turn`.
