@@ -2,6 +2,8 @@
 //
 // `largest` is always the largest batch that may start on some day, as its number of turns on each
 // day of the season. Any other batch with that start is the first part of it.
+part batch_terms
+
 import ./grove { Count, Plot, Stage }
 import ./harvest { loss }
 import ./ledger { turn_depth }
@@ -25,29 +27,6 @@ pub type Finding =
 
 pub fn Batch.saves_more_per_turn(self, other: Batch) -> Bool {
   i128(@saving) * other.size > i128(other.saving) * @size
-}
-
-// Whether these turns on each day keep within the room and the ration.
-pub spec fn fits(added: [Int], room: [Count], left: Count) -> Bool {
-  added.size == room.size
-    and added.sum() <= left
-    and every day, count in added { 0 <= count <= room[day] }
-}
-
-// Whether the batch is a part of `largest`, and saves the plot what it says, which is a litre or
-// more.
-pub spec fn Batch.is_true_of(
-  self,
-  plot: Plot,
-  season: Season,
-  turns: [Size],
-  largest: [Count],
-) -> Bool {
-  @last_day < largest.size
-    and @on_last_day <= largest[@last_day]
-    and @saving >= 1000
-    and @saving
-      == loss(plot, season, turns) - loss_with(plot, season, turns, @turns(plot, season, largest))
 }
 
 // `room` has the number of turns that each day can still take, and `left` is the rest of the
@@ -129,7 +108,6 @@ fn rounding_in_oil(plot: Plot, season: Season) -> Int {
 fn leap(from: Size, to: Size, is_far_short: fn(Size) -> Bool) -> Size {
   var count = from, stride = 4
   while count + stride <= to and is_far_short(count + stride) {
-    invariant stride >= 4
     decreases to - count
 
     count += stride

@@ -1,5 +1,7 @@
 // Chooses among all the plots' batches. Planning can stall hundreds of times, and little changes in
 // between, so this keeps what it found last time wherever that still holds.
+part offers_terms
+
 import ./batch { Batch, Finding }
 import ./grove { Count, Plot }
 import ./harvest { loss }
@@ -16,28 +18,6 @@ pub type Offers {
 
 // A batch to spend, as the plot's position and its turns on each day.
 pub data Choice { plot: Size, turns: Turns }
-
-spec fn Start.is_true_of(self, plots: [Plot], season: Season, calendar: [Turns]) -> Bool {
-  @findings.size == plots.size
-    and calendar.size == plots.size
-    and @largest.size == season.days.size
-    and every at, finding in @findings {
-      if finding is :smallest(found) { found.is_true_of(plots[at], season, calendar[at], @largest) }
-    }
-}
-
-// Whether every batch that is kept saves what it says.
-pub spec fn Offers.is_true_of(self, plots: [Plot], season: Season) -> Bool {
-  every entry in @starts {
-    if entry is some(start) { start.is_true_of(plots, season, @calendar) }
-  }
-}
-
-pub spec fn Offers.is_for(self, calendar: [Turns], room: [Count], left: Count) -> Bool {
-  @calendar == calendar and every entry in @starts {
-    if entry is some(start) { batch.fits(start.largest, room, left) }
-  }
-}
 
 pub fn Offers.new() -> Offers { Offers {} }
 
@@ -108,32 +88,15 @@ pub fn Offers.updated(
   Offers { calendar: copy calendar, starts }
 }
 
-pub spec fn Offers.offers(self, choice: Choice, plots: [Plot], season: Season) -> Bool {
-  choice.plot < plots.size
-    and choice.plot < @calendar.size
-    and loss(plots[choice.plot], season, @calendar[choice.plot])
-        - batch.loss_with(plots[choice.plot], season, @calendar[choice.plot], choice.turns)
-      >= 1000
-    and any entry in @starts {
-      entry is some(start)
-        and choice.turns.size == start.largest.size
-        and every day, count in choice.turns { count <= start.largest[day] }
-    }
-}
-
 // Returns the batch that saves the most per turn. A tie goes to the earlier plot, and then the
 // earlier start.
 pub fn Offers.best(self, plots: [Plot], season: Season) -> Choice? {
   proved require @is_true_of(plots, season)
-  claim if result is some(choice) { @offers(choice, plots, season) }
+  claim if result is some(choice) { @includes(choice, plots, season) }
 
   var best: Batch? = none, choice: Choice? = none
   for at, plot in plots {
-    invariant if choice is some(one) { @offers(one, plots, season) }
-
     for entry in @starts {
-      invariant if choice is some(one) { @offers(one, plots, season) }
-
       start = entry else continue
       :smallest(found) = start.findings[at] else continue
       if best is some(rival) and not found.saves_more_per_turn(rival) { continue }

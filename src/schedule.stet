@@ -21,7 +21,7 @@ pub fn no_turns(season: Season) -> Turns {
 }
 
 fn with_turn(turns: [Size], day: Size) -> Turns {
-  claim result.size == turns.size
+  claim result.size == turns.size and result.sum() == turns.sum() + 1
   claim every at, count in turns {
     result[at] == if at == day { count + 1 } else { count }
   }
@@ -165,7 +165,9 @@ fn Planner.spend(edit self, turn: Turn) {
 
   claim @loss_of(turn.plot) <= (old self).loss_of(turn.plot) - (old self).saving_of(turn)
 
-  @give(turn.plot, with_turn(no_turns(@season), turn.day))
+  added = with_turn(no_turns(@season), turn.day)
+  prove added.sum() == 1
+  @give(turn.plot, added)
 }
 
 fn Planner.spend_batch(edit self, plot: Size, added: [Size]) {
@@ -255,7 +257,7 @@ pub fn plan(plots: [Plot], season: Season) -> List<Turns> {
 
   var planner = Planner.new(plots, season), batches = Offers.new()
 
-  // Each plot's loss stays under its ceiling, and every turn lowers one ceiling.
+  // Each plot's loss stays under its ceiling, and every turn or batch lowers one ceiling.
   spec var ceilings = plots.map(plot => plot.oil_litres.units)
   while planner.spent < season.water.ration {
     invariant ceilings.size == plots.size
