@@ -21,7 +21,7 @@ test "a batch counts if it saves exactly a litre" {
 
 test "turns that could only drain count toward a batch's size, but aren't put on the calendar" {
   // The 4th's water is gone by the 5th, and either day alone saves less than a litre.
-  var plot = Plot { ..thin_plot("Bour"), oil_litres: 7 }
+  var plot = Plot { ..thin_plot("Bour"), oil_litres: 6 }
   var season = short_season(Int.max_value(), [4, 5])
   plot.layers[0].field_capacity_pct = 16
   largest: List<Count> = [0, 0, 0, 1_000_000_000_000, 1_000_000_000_000, 0]

@@ -119,10 +119,10 @@ pub fn random_dry_grove(seed: u64) -> (List<Plot>, Season) {
   var rng = random.new(seed)
   (drawn_plots, drawn_season) = random_grove(u64(rng.below(1_000_000_000)))
   var plots = drawn_plots, season = drawn_season
-  dryness = rng.below(501)
+  dryness = if rng.below(2) == 0 { 500 } else { rng.below(500) }
   for edit plot in plots {
     edit top = plot.layers[0]
-    if rng.below(5) > 0 {
+    if rng.below(8) > 0 {
       top.moisture_pct = soil.Percent.units(top.wilting_point_pct.units - dryness)
     }
 

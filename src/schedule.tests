@@ -1,5 +1,5 @@
-import ./fixtures { dry_season, season_of, small_plot, turns_on }
-import ./model { any_grove, slow_plan, with_each_batch }
+import ./fixtures { dry_season, season_of, short_season, small_plot, thin_plot, turns_on }
+import ./model { any_grove, random_dry_grove, slow_plan, with_each_batch }
 
 fn dry_season_with(ration: grove.Count, turns_per_day: grove.Count? = none) -> Season {
   var season = dry_season()
@@ -123,4 +123,23 @@ test "a large plot is watered, though one turn can't lift its topsoil to the wil
   turns = plan([plot], season)[0]
   expect turns.sum() == 18
   expect 265_000 < loss(plot, season, no_turns(season)) - loss(plot, season, turns) < 275_000
+}
+
+test "a tenth of the drawn dry groves are watered though no single turn saves oil" {
+  watered = List.filled_by(400, seed => random_dry_grove(u64(seed))).filter(((plots, season)) => {
+    Planner.new(plots, season).best_turn() is none
+      and plan(plots, season).any(turns => turns.sum() > 0)
+  })
+
+  expect watered.size >= 40
+  expect watered.any(((_, season)) => season.water.turns_per_day == 1)
+  expect watered.any(((_, season)) => season.water.turns_per_day is none)
+}
+
+test "a batch's needless turns go back to the ration, however many there are" {
+  // Either day alone saves less than a litre, so the batch takes all of the 4th's room.
+  var plot = Plot { ..thin_plot("Bour"), oil_litres: 6 }
+  plot.layers[0].field_capacity_pct = 16
+  season = short_season(Int.max_value(), [4, 5], each(5, 1_000_000_000_000))
+  expect plan([plot], season) == [[0, 0, 0, 3, 1, 0]]
 }
