@@ -5,39 +5,8 @@ set -eu
 plots=${PLOTS:-500}
 ration=$((plots * 6))
 turns_per_day=$((plots / 4))
-
-awk 'BEGIN {
-  split("31 28 31 30 31 30 31 31 30 31 30 31", length_of)
-  print "date,rain_mm,et0_mm"
-  for (month = 3; month <= 11; month++)
-    for (day = 1; day <= length_of[month]; day++) {
-      n++
-      printf "2027-%02d-%02d,%d,%.2f\n", month, day, n % 41 ? 0 : 45, 4.5 + 2.5 * cos((n - 135) / 58)
-    }
-}' > weather.csv
-
-# Water comes every seventh day.
-awk -F, 'NR % 7 == 2 { print $1 }' weather.csv > water_days
-
-awk -v plots="$plots" -v ration="$ration" -v turns_per_day="$turns_per_day" '
-  { days = days (NR > 1 ? "," : "") "\"" $1 "\"" }
-  END {
-    printf "{\"water\":{\"ration\":%d,\"turns_per_day\":%d,", ration, turns_per_day
-    printf "\"turn_m3\":600,\"days\":[%s]},\n\"crop\":{", days
-    period = "\"%s\":{\"from\":\"2027-%s\",\"to\":\"2027-%s\",\"sensitivity\":%s}%s\n"
-    printf period, "flowering", "04-15", "05-31", "0.6", ","
-    printf period, "pit_hardening", "06-15", "07-31", "0.15", ","
-    printf period, "oil_formation", "08-15", "10-31", "0.45", "},\"plots\":["
-    for (n = 1; n <= plots; n++) {
-      printf "{\"name\":\"plot-%d\",\"hectares\":%.1f,", n, 0.5 + n % 17 / 10
-      printf "\"oil_litres\":%d,\"root_depth_cm\":%d,\"layers\":[", 500 + n * 37 % 1500, 60 + n % 90
-      for (layer = 1; layer <= 4; layer++) {
-        printf "{\"thickness_cm\":40,\"field_capacity_pct\":%d,", 22 + (n + layer) % 13
-        printf "\"wilting_point_pct\":%d,\"moisture_pct\":21}%s", 8 + n % 7, layer < 4 ? "," : ""
-      }
-      print n < plots ? "]}," : "]}]}"
-    }
-  }' water_days > grove.json
+turn_m3=600 top_pct=21 rain_mm=45 first_water_day=2027-03-01
+. "$(dirname "$0")/write_grove.inc"
 
 start=$(date +%s)
 "$PROGRAM" grove.json weather.csv > report
