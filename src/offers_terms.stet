@@ -37,3 +37,17 @@ pub spec fn Offers.includes(self, choice: Choice, plots: [Plot], season: Season)
         and every day, count in choice.turns { count <= start.largest[day] }
     }
 }
+
+// A part of a batch that fits the room and the ration fits them too.
+pub proof fn choice_fits(
+  batches: Offers,
+  choice: Choice,
+  plots: [Plot],
+  season: Season,
+  calendar: [Turns],
+  room: [Count],
+  left: Count,
+) {
+  require batches.is_for(calendar, room, left) and batches.includes(choice, plots, season)
+  claim batch.fits(choice.turns, room, left)
+}

@@ -277,10 +277,12 @@ pub fn plan(plots: [Plot], season: Season) -> List<Turns> {
     }
 
     prove no_turn_saves_more(0, plots, season, planner.calendar)
-    batches = batches.updated(plots, season, planner.calendar, planner.room(), planner.left())
+    (room, left) = (planner.room(), planner.left())
+    batches = batches.updated(plots, season, planner.calendar, room, left)
 
     // This is the only way to stop with turns left over.
     choice = batches.best(plots, season) else break
+    proof offers.choice_fits(batches, choice, plots, season, planner.calendar, room, left)
     planner.spend_batch(choice.plot, choice.turns)
     prove planner.loss_of(choice.plot) >= 0
     spec ceilings[choice.plot] -= 1
