@@ -261,8 +261,12 @@ pub fn plan(plots: [Plot], season: Season) -> List<Turns> {
   spec var ceilings = plots.map(plot => plot.oil_litres.units)
   while planner.spent < season.water.ration {
     invariant ceilings.size == plots.size
-    invariant batches.is_true_of(plots, season)
     invariant every at, ceiling in ceilings { 0 <= ceiling and planner.loss_of(at) <= ceiling }
+
+    // Single turns don't spoil the kept batches, which have their own copy of the calendar.
+    invariant batches.is_true_of(plots, season)
+
+    // No step raises a plot's loss.
     invariant every at, plot in plots {
       planner.loss_of(at) <= loss(plot, season, no_turns(season))
     }
