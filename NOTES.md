@@ -4,15 +4,19 @@
 None.
 
 ## Rules that must always hold
-1. I am never told to use more turns than my ration, or than a day allows, singly or in a batch.
+1. I am never told to use more turns than my ration, or than a day allows, singly or in a batch. The
+   turns that I have taken count against the ration.
 2. Every turn is whole, goes to one plot and falls on a water day.
-3. No turn is wasted, in a batch or out of one: if I skip any turn on the calendar, I lose oil.
-4. Each single turn goes where it saves the most oil. Water isn't left over while one more turn
-   would save oil, or a batch would save a litre.
-5. Each plot's water adds up: what it started with, plus rain and turns, is what evaporated, was
-   drunk, drained or is still there.
-6. The loss that I am shown is that of the calendar I am shown, and is never more than the plot's
-   whole crop.
+3. No planned turn is wasted, in a batch or out of one: given my record, if I skip any turn on the
+   calendar, I lose oil.
+4. Each single turn goes where it saves the most oil, given my record. Water isn't left over while
+   one more turn would save oil, or a batch would save a litre.
+5. Each plot's water adds up, for every day and the season: what it started with, plus corrections,
+   rain and turns, is what evaporated, was drunk, drained or is still there.
+6. The loss that I am shown is that of my record and the calendar I am shown, and is never more than
+   the plot's whole crop.
+7. The past isn't rewritten: every turn that I took stays, even if it saved nothing or went over its
+   day's limit, and nothing is planned before `plan_from`.
 
 ## Other rules
 - A turn saves yield if the calendar would lose oil without it, even when it only works alongside
@@ -43,7 +47,20 @@ None.
   turn, and over a billion litres.
 - The weather is rounded to 0.001 mm. A number in the grove is refused if it has more decimal places
   than are kept: 1 for centimetres, 2 for percentages, 4 for hectares and 3 for the rest.
+- A name in the record matches a plot if the grove would refuse the two as the same name.
+- A reading sets a layer's water to its thickness times the moisture, rounded down to 0.001 mm.
+  Depths within the layer keep their shares of it, or share by thickness if it had none. A reading
+  that differs from the model only by that rounding changes nothing.
+- A reading's correction belongs to its own day, whose start is still the day before's end. Water
+  that it puts above field capacity soaks down that day.
+- A record is refused for an unknown field or plot, a date that the weather doesn't cover, a turn
+  that isn't on a water day before `plan_from`, a count that isn't a whole number of at least 1, more
+  turns than the ration, a reading after `plan_from`, a reading with the wrong number of layers or a
+  moisture that the grove would refuse, or two entries in one list for the same plot and date.
+- With a record, if turns are left and no water day is on or after `plan_from`, the reason given is
+  "no water day remains".
 - In the report, a row with an Arabic or other right-to-left name has two invisible left-to-right
   marks (U+200E), which keep its figures under their headers. `--daily` adds none.
 - `--daily` is plain UTF-8, with no byte-order mark.
 - The report rounds to one decimal place, and shows an amount that would round away as `<0.1`.
+  A negative figure is rounded like a positive one and has a minus sign in front, as in `-<0.1`.
