@@ -18,11 +18,22 @@ pub data Layer {
   moisture_pct: Percent,  // on the first morning
 } where wilting_point_pct < field_capacity_pct, "the wilting point must be below field capacity"
 
+// A moisture for each layer from the top, or none for one that wasn't measured.
+pub type Reading = List<Percent?>
+
 // Where water goes when it leaves the soil upward.
 type Sink = air | roots
 
 // A part of a layer, cut so that each sink reaches all of it or none of it.
-type Slice { water: Water, capacity: Water, wilting: Water, is_surface: Bool, is_rooted: Bool }
+type Slice {
+  water: Water,
+  capacity: Water,
+  wilting: Water,
+  is_surface: Bool,
+  is_rooted: Bool,
+  thickness_mm: u32,
+  ends_layer: Bool,
+}
 
 // Returns how much of `held` the sink could take. FAO-56 lets the air go on to half the wilting
 // point, but a shallow turn on soil that dry would save nothing by itself, and so a large plot
@@ -66,6 +77,8 @@ pub fn Soil.new(layers: [Layer], root_depth: Centimetres) -> Soil {
         wilting: water_in(bottom - top, layer.wilting_point_pct),
         is_surface: bottom <= surface_depth_mm,
         is_rooted: bottom <= root_depth_mm,
+        thickness_mm: u32(bottom - top),
+        ends_layer: bottom == layer_bottom,
       })
 
       top = bottom
@@ -84,6 +97,37 @@ pub fn Soil.capacity(self) -> Water { @slices.sum(slice => slice.capacity) }
 
 // Returns how much the top of the soil soaks up before the roots or the air can take any of it.
 pub fn Soil.top_shortfall(self) -> Water { max(@slices[0].wilting - @slices[0].water, 0) }
+
+// Sets the water of each layer that was measured. Any above field capacity stays until `soak`.
+pub fn Soil.correct(edit self, reading: Reading) {
+  var first = 0, layer = 0
+  for at in 0..@slices.size {
+    if not @slices[at].ends_layer { continue }
+    if reading[layer] is some(moisture) { set_moisture(edit @slices[first..at + 1], moisture) }
+    first = at + 1
+    layer += 1
+  }
+}
+
+// The layer's slices keep their shares of its water, or share by thickness if it had none.
+fn set_moisture(edit layer: [Slice], moisture: Percent) {
+  held = layer.sum(slice => slice.water)
+  thickness_mm = layer.sum(slice => Int(slice.thickness_mm))
+  measured = water_in(thickness_mm, moisture)
+
+  // `Soil.new` rounds each slice down, so a layer at this very moisture may hold a little less.
+  if layer.sum(slice => water_in(slice.thickness_mm, moisture)) <= held <= measured { return }
+
+  // The rounding of each share falls to the slices below it.
+  var unshared = measured, weight_left = if held > 0 { held } else { thickness_mm }
+  for edit slice in layer {
+    weight = if held > 0 { slice.water } else { Int(slice.thickness_mm) }
+    if weight == 0 { continue }
+    slice.water = unshared * weight / weight_left
+    unshared -= slice.water
+    weight_left -= weight
+  }
+}
 
 // Pours water on the top, and returns what drains from the bottom.
 pub fn Soil.soak(edit self, inflow: Water) -> Water {

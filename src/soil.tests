@@ -66,3 +66,61 @@ test "no soil makes or loses water, or holds more than its capacity" (
     expect soil.slices.all(slice => slice.water <= slice.capacity)
   }
 }
+
+test "a reading sets the layers that it has a figure for, and leaves the others" {
+  var soil = Soil.new([loam(20, 20), loam(10, 20), loam(20, 20)], 40)
+  soil.correct([15, none, 35])
+  expect soil.waters() == [15_000, 15_000, 20_000, 35_000, 35_000]
+}
+
+test "depths within a layer keep their shares of a reading" {
+  var soil = Soil.new([loam(40, 30)], 40)
+  expect soil.evaporate(20_000) == 20_000
+
+  // The layer holds 100 mm in 40 cm, so this agrees with the model.
+  soil.correct([25])
+  expect soil.waters() == [10_000, 90_000]
+  soil.correct([12.5])
+  expect soil.waters() == [5_000, 45_000]
+}
+
+test "a layer that had no water shares a reading by thickness" {
+  var soil = Soil.new([loam(100, 0)], 60)
+  soil.correct([20])
+  expect soil.waters() == [20_000, 100_000, 80_000]
+}
+
+test "a depth that had no water gets none of a reading, if the rest of its layer had some" {
+  var soil = Soil.new([loam(20, 0)], 20)
+  expect soil.soak(5_000) == 0
+  soil.correct([20])
+  expect soil.waters() == [40_000, 0]
+}
+
+test "a reading of the first morning's moisture changes nothing, however the layers are cut" (
+  layers: List<Layer>,
+  root_depth: Centimetres,
+) {
+  var soil = Soil.new(layers, root_depth)
+  soil.correct(layers.map(layer => layer.moisture_pct))
+  expect soil == Soil.new(layers, root_depth)
+}
+
+test "a layer holds what was read, and each depth its share, to within rounding" (
+  layer: Layer,
+  root_depth: Centimetres,
+  day: (u16, u16, u16),
+  moisture: Percent,
+) {
+  var soil = Soil.new([layer], root_depth)
+  _ = soil.soak(day.0)
+  _ = soil.drink(day.1, 1)
+  _ = soil.evaporate(day.2)
+  before = copy soil
+  soil.correct([moisture])
+  expect 0 <= layer.thickness_cm.units * moisture.units / 10 - soil.stored() <= 2
+  for at, water in before.waters() {
+    expect (soil.waters()[at] * before.stored() - water * soil.stored()).abs()
+      <= 2 * before.stored()
+  }
+}
