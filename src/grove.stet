@@ -2,7 +2,7 @@
 import json { Json }
 import time
 import unicode
-import ./soil { Centimetres, Layer }
+import ./soil { Centimetres, Layer, Reading }
 import ./units { Fraction }
 
 pub data Grove { water: Supply, crop: Crop, plots: Plots }
@@ -63,9 +63,21 @@ pub data Plot {
   // What the trees and the wet ground would each use, as multiples of the day's ET0.
   crop_coefficient: Coefficient = 0.65,
   evaporation_coefficient: Coefficient = 0.5,
+
+  // What the record says of each day of the season. It is empty if there is no record.
+  past: List<PastDay> = [],
 }
   where root_depth_cm <= layers.sum(layer => layer.thickness_cm),
     "the layers must reach at least as deep as the roots"
+
+pub Plot is Json { skip past }
+
+pub data PastDay { turns: Count = 0, reading: Reading? = none }
+
+// `day` is a position in the season's days.
+pub fn Plot.taken_on(self, day: Int) -> Count { @past.get(day)?.turns else 0 }
+
+pub fn Plot.taken(self) -> Count { @past.sum(day => day.turns) }
 
 pub type Plots = List<Plot> where has_distinct_names(it), "two plots have the same name"
 pub type Name = Text where not as_seen(it).is_empty(), "can't be blank"

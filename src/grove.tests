@@ -47,6 +47,10 @@ test "refuses a misspelled field" {
   expect refusal("crop_coefficient", "crop_coeficient").ends_with("mean crop_coefficient?")
 }
 
+test "a plot's past can't be given in the grove" {
+  expect refusal(`"hectares"`, `"past": [], "hectares"`).starts_with("plots[0].past: ")
+}
+
 test "a field that is left out has the default that README.md gives" {
   grove = parse(
     small_grove

@@ -1,5 +1,5 @@
 import ./fixtures { dry_season, dry_weather, season_of, small_grove, small_plot, turns_on }
-import ./model { random_grove, slow_loss }
+import ./model { random_grove, slow_loss, with_any_record }
 
 test "each stage takes its part of what the earlier ones left" {
   // Flowering has water. Then 20% of 1,000 litres is lost, and then half of the other 800.
@@ -33,7 +33,7 @@ test "matches the formulas in floating point, to a litre in a thousand" (
   seed: u64,
   dates: List<Date>,
 ) {
-  (plots, season) = random_grove(seed)
+  (plots, season) = with_any_record(random_grove(seed), seed)
   plot = Plot { ..plots[0], oil_litres: 1000 }
   turns = turns_on(dates.map(date => Int(date)))[..season.days.size]
 

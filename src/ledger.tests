@@ -1,5 +1,5 @@
 import ./fixtures { dry_season, dry_weather, season_of, small_grove, small_plot, turns_on }
-import ./model { random_grove, slow_days }
+import ./model { random_grove, slow_days, with_any_record }
 
 test "a turn is shallower on a larger plot" {
   expect turn_depth(small_plot(), dry_season().water) == 30_000
@@ -33,11 +33,46 @@ test "the coefficients scale the day's ET0" {
   expect first.uptake == 6_000 and first.evaporation == 2_500
 }
 
+fn small_plot_with(date: Int, noted: PastDay) -> Plot {
+  past = List.filled_by(30, day => if day + 1 == date { noted } else { PastDay {} })
+  Plot { ..small_plot(), past }
+}
+
+test "a taken turn wets its plot as a planned one does" {
+  expect daily(small_plot_with(5, PastDay { turns: 2 }), dry_season(), turns_on([15]))
+    == daily(small_plot(), dry_season(), turns_on([5, 5, 15]))
+}
+
+test "a reading corrects its own morning, before the turns, and leaves earlier days alone" {
+  entries = daily(small_plot_with(5, PastDay { reading: [14] }), dry_season(), turns_on([5]))
+  expect entries[..4] == daily(small_plot(), dry_season(), turns_on([]))[..4]
+  expect entries[4] == Ledger {
+    start: 110_000,
+    correction: -40_000,
+    irrigation: 30_000,
+    uptake: 10_000,
+    end: 90_000,
+    demand: 10_000,
+  }
+
+  expect total(entries).correction == -40_000
+}
+
+test "a reading above field capacity soaks down that day" {
+  fifth = daily(small_plot_with(5, PastDay { reading: [40] }), dry_season(), turns_on([]))[4]
+  expect fifth.correction == 90_000 and fifth.drainage == 50_000 and fifth.end == 140_000
+}
+
+test "a reading that agrees with the model, or has no figure, changes nothing" {
+  plot = small_plot_with(5, PastDay { reading: each<soil.Reading>([22], [none]) })
+  expect daily(plot, dry_season(), turns_on([])) == daily(small_plot(), dry_season(), turns_on([]))
+}
+
 // A day of a generated season.
 type Date = Int where 1 <= it <= 18
 
 test "each day's amounts match the formulas in floating point" (seed: u64, dates: List<Date>) {
-  (plots, season) = random_grove(seed)
+  (plots, season) = with_any_record(random_grove(seed), seed)
   turns = turns_on(dates.map(date => Int(date)))[..season.days.size]
 
   // Each turn, and each of a day's steps, rounds away up to 0.001 mm.
@@ -47,6 +82,7 @@ test "each day's amounts match the formulas in floating point" (seed: u64, dates
     for day, entry in daily(plot, season, turns) {
       for (micrometres, mm) in [
         (entry.start, slow[day].start),
+        (entry.correction, slow[day].correction),
         (entry.irrigation, slow[day].irrigation),
         (entry.evaporation, slow[day].evaporation),
         (entry.uptake, slow[day].uptake),

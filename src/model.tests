@@ -2,7 +2,7 @@
 import json
 import random
 import time
-import ./grove { Crop, Grove, Period, Plot, Supply }
+import ./grove { Crop, Grove, PastDay, Period, Plot, Supply }
 import ./harvest { loss }
 import ./season { Season }
 import ./soil { Layer }
@@ -146,6 +146,43 @@ pub fn any_grove(seed: u64) -> (List<Plot>, Season) {
   if each(false, true) { random_dry_grove(seed) } else { random_grove(seed) }
 }
 
+// Gives the plots readings up to a drawn day, and some of the ration on the water days before it,
+// whatever the daily limit.
+pub fn with_random_record(drawn: (List<Plot>, Season), seed: u64) -> (List<Plot>, Season) {
+  var rng = random.new(~seed), plots = copy drawn.0, season = copy drawn.1
+  from = rng.below(season.days.size)
+  var left = season.water.ration
+  for edit plot in plots {
+    plot.past = season.days.map(_ => PastDay {})
+    for at in 0..=from {
+      if at < from and season.water.days.has(season.days[at].date) and rng.below(3) == 0 {
+        plot.past[at].turns = min(1 + rng.below(3), left)
+        left -= plot.past[at].turns
+      }
+
+      if rng.below(if at == from { 2 } else { 6 }) == 0 {
+        plot.past[at].reading = plot.layers.map(layer => random_figure(edit rng, layer))
+      }
+    }
+  }
+
+  (plots, season)
+}
+
+// Half of the figures are just below the wilting point, where it takes a batch to help.
+fn random_figure(edit rng: random.Rng, layer: Layer) -> soil.Percent? {
+  match rng.below(6) {
+    0 => none
+    1 | 2 => soil.Percent.units(often_round(edit rng, 4000, 1000))
+    else => soil.Percent.units(layer.wilting_point_pct.units - rng.below(500))
+  }
+}
+
+// Returns the grove as it is, and then with a record.
+pub fn with_any_record(drawn: (List<Plot>, Season), seed: u64) -> (List<Plot>, Season) {
+  if each(false, true) { with_random_record(drawn, seed) } else { drawn }
+}
+
 // Returns the two files that describe a grove: its JSON, and its weather's CSV.
 pub fn files_of(plots: [Plot], season: Season) -> (Text, Text) {
   var weather_csv = "date,rain_mm,et0_mm\n"
@@ -272,7 +309,17 @@ pub fn slow_plan(plots: [Plot], season: Season) -> List<List<Size>> {
 }
 
 // A bucket of soil for `slow_days`, in mm.
-type Bucket { bottom: Int, water: F64, full: F64, wilting: F64 }
+type Bucket { layer: Size, mm: F64 = 0.0, bottom: Int, water: F64, full: F64, wilting: F64 }
+
+fn slow_correct(edit buckets: List<Bucket>, layer: Size, moisture_pct: F64) {
+  own = buckets.filter(one => one.layer == layer)
+  (held, mm) = (own.sum(one => one.water), own.sum(one => one.mm))
+  for edit bucket in buckets {
+    if bucket.layer != layer { continue }
+    share = if held > 0.0 { bucket.water / held } else { bucket.mm / mm }
+    bucket.water = share * mm * moisture_pct / 100.0
+  }
+}
 
 // Takes water from the buckets above `depth_mm`, and returns how much.
 fn slow_draw(edit buckets: List<Bucket>, depth_mm: Int, easy: F64, demand: F64) -> F64 {
@@ -296,6 +343,7 @@ fn slow_draw(edit buckets: List<Bucket>, depth_mm: Int, easy: F64, demand: F64) 
 pub data SlowDay {
   date: time.Date,
   start: F64,
+  correction: F64,
   irrigation: F64,
   evaporation: F64,
   uptake: F64,
@@ -308,15 +356,16 @@ pub data SlowDay {
 pub fn slow_days(plot: Plot, season: Season, turns: [Size]) -> List<SlowDay> {
   root_mm = plot.root_depth_cm.units
   var buckets = List<Bucket>(), depth = 0
-  for layer in plot.layers {
+  for at, layer in plot.layers {
     for mm in 0..layer.thickness_cm.units {
       if mm == 0 or depth == 100 or depth == root_mm {
-        buckets.push(Bucket { bottom: depth, water: 0.0, full: 0.0, wilting: 0.0 })
+        buckets.push(Bucket { layer: at, bottom: depth, water: 0.0, full: 0.0, wilting: 0.0 })
       }
 
       depth += 1
       edit bucket = buckets[buckets.size - 1]
       bucket.bottom = depth
+      bucket.mm += 1.0
       bucket.water += F64(layer.moisture_pct) / 100.0
       bucket.full += F64(layer.field_capacity_pct) / 100.0
       bucket.wilting += F64(layer.wilting_point_pct) / 100.0
@@ -327,7 +376,13 @@ pub fn slow_days(plot: Plot, season: Season, turns: [Size]) -> List<SlowDay> {
   var days = List<SlowDay>()
   for at, day in season.days {
     start = buckets.sum(bucket => bucket.water)
-    irrigation = F64(turns[at]) * turn_mm
+    past = plot.past.get(at) else PastDay {}
+    for layer, figure in past.reading else [] {
+      if figure is some(moisture) { slow_correct(edit buckets, layer, F64(moisture)) }
+    }
+
+    correction = buckets.sum(bucket => bucket.water) - start
+    irrigation = F64(past.turns + turns[at]) * turn_mm
     var inflow = F64(day.rain) / 1000.0 + irrigation
     for edit bucket in buckets {
       kept = min(inflow, bucket.full - bucket.water)
@@ -343,6 +398,7 @@ pub fn slow_days(plot: Plot, season: Season, turns: [Size]) -> List<SlowDay> {
     days.push(SlowDay {
       date: day.date,
       start,
+      correction,
       irrigation,
       evaporation,
       uptake,
