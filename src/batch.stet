@@ -56,8 +56,12 @@ fn most_in_a_day(plot: Plot, season: Season) -> Size {
 fn too_few(plot: Plot, season: Season, turns: [Size]) -> Size {
   depth = turn_depth(plot, season.water)
   if depth == 0 { return 0 }
-  rain = season.days.sum(day => if day.date <= season.crop.oil_formation.to { day.rain } else { 0 })
-  shortfall = Soil.new(plot.layers, plot.root_depth_cm).top_shortfall() - rain
+  rain = season.days.sum(day => {
+    if season.is_past(day.date) or day.date > season.crop.oil_formation.to { 0 } else { day.rain }
+  })
+
+  // The record may have wetted or dried the topsoil, and every planned turn comes after it.
+  shortfall = ledger.soil_after_record(plot, season).top_shortfall() - rain
   max(shortfall / depth - turns.sum(), 0)
 }
 

@@ -1,6 +1,6 @@
 import random
 import ./fixtures { season_of, short_season, thin_plot, turns_on }
-import ./model { random_dry_grove }
+import ./model { random_dry_grove, with_any_record }
 import ./schedule { no_turns }
 
 test "the largest batch takes each day's room until the ration runs out" {
@@ -56,14 +56,15 @@ fn slow_smallest(plot: Plot, season: Season, turns: [Size], largest: [Count]) ->
 }
 
 test "finds the batch that trying every size would, however shallow the turns" (seed: u64) {
-  (plots, drawn) = random_dry_grove(seed)
+  (plots, drawn) = with_any_record(random_dry_grove(seed), seed)
   var rng = random.new(seed), season = copy drawn, plot = copy plots[0], turns = no_turns(drawn)
   season.water.turn_m3 = grove.CubicMetres.units(10 << rng.below(15))
   plot.oil_litres = grove.Litres.units(plot.oil_litres.units << rng.below(6))
-  turns[rng.below(turns.size)] = rng.below(3)
+  past = season.days.count(day => season.is_past(day.date))
+  turns[past + rng.below(turns.size - past)] = rng.below(3)
   limit = 1 << rng.below(10)
   room: List<Count> = season.days.map(_ => if rng.below(3) == 0 { rng.below(limit + 1) } else { 0 })
-  largest = largest_from(rng.below(room.size), room, rng.below(600))
+  largest = largest_from(past + rng.below(room.size - past), room, rng.below(600))
 
   found = if weigh(plot, season, turns, largest) is :smallest(batch) { batch } else { none }
   expect found == slow_smallest(plot, season, turns, largest)

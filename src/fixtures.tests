@@ -1,4 +1,4 @@
-import ./grove { Count, Plot }
+import ./grove { Count, PastDay, Plot }
 import ./season { Season }
 import ./soil { Percent }
 import ./weather
@@ -57,6 +57,14 @@ pub fn small_plot() -> Plot { grove.parse(small_grove).plots[0] }
 // Returns the number of turns on each day of May, given the dates that have one.
 pub fn turns_on(dates: [Int]) -> List<Size> {
   List.filled_by(30, day => dates.count(date => date == day + 1))
+}
+
+// Returns the plot with a record that has only this, on a date in May.
+pub fn with_past(plot: Plot, date: Int, noted: PastDay) -> Plot {
+  Plot {
+    ..plot,
+    past: List.filled_by(date, day => if day + 1 == date { noted } else { PastDay {} }),
+  }
 }
 
 // A plot of 10 ha whose 10 cm of soil are at the wilting point at 14%. A percent is a millimetre.

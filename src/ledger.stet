@@ -121,6 +121,22 @@ pub fn daily(plot: Plot, season: Season, turns: [Size]) -> List<Ledger> {
   entries
 }
 
+// Returns the soil on the first morning that can be planned, after any reading that day.
+pub fn soil_after_record(plot: Plot, season: Season) -> Soil {
+  depth = turn_depth(plot, season.water)
+  var ground = Soil.new(plot.layers, plot.root_depth_cm)
+  for at, day in season.days {
+    if not season.is_past(day.date) {
+      _ = take_reading(edit ground, plot, at)
+      break
+    }
+
+    _ = pass_day(edit ground, plot, season, at, plot.taken_on(at) * depth)
+  }
+
+  ground
+}
+
 // Adds up the ledgers of days that follow each other.
 pub fn total(entries: [Ledger]) -> Ledger {
   require not entries.is_empty()

@@ -1,4 +1,6 @@
-import ./fixtures { dry_season, dry_weather, season_of, small_grove, small_plot, turns_on }
+import ./fixtures {
+  dry_season, dry_weather, season_of, small_grove, small_plot, turns_on, with_past,
+}
 import ./model { random_grove, slow_days, with_any_record }
 
 test "a turn is shallower on a larger plot" {
@@ -33,18 +35,14 @@ test "the coefficients scale the day's ET0" {
   expect first.uptake == 6_000 and first.evaporation == 2_500
 }
 
-fn small_plot_with(date: Int, noted: PastDay) -> Plot {
-  past = List.filled_by(30, day => if day + 1 == date { noted } else { PastDay {} })
-  Plot { ..small_plot(), past }
-}
-
 test "a taken turn wets its plot as a planned one does" {
-  expect daily(small_plot_with(5, PastDay { turns: 2 }), dry_season(), turns_on([15]))
+  expect daily(with_past(small_plot(), 5, PastDay { turns: 2 }), dry_season(), turns_on([15]))
     == daily(small_plot(), dry_season(), turns_on([5, 5, 15]))
 }
 
 test "a reading corrects its own morning, before the turns, and leaves earlier days alone" {
-  entries = daily(small_plot_with(5, PastDay { reading: [14] }), dry_season(), turns_on([5]))
+  entries =
+    daily(with_past(small_plot(), 5, PastDay { reading: [14] }), dry_season(), turns_on([5]))
   expect entries[..4] == daily(small_plot(), dry_season(), turns_on([]))[..4]
   expect entries[4] == Ledger {
     start: 110_000,
@@ -59,12 +57,13 @@ test "a reading corrects its own morning, before the turns, and leaves earlier d
 }
 
 test "a reading above field capacity soaks down that day" {
-  fifth = daily(small_plot_with(5, PastDay { reading: [40] }), dry_season(), turns_on([]))[4]
+  fifth =
+    daily(with_past(small_plot(), 5, PastDay { reading: [40] }), dry_season(), turns_on([]))[4]
   expect fifth.correction == 90_000 and fifth.drainage == 50_000 and fifth.end == 140_000
 }
 
 test "a reading that agrees with the model, or has no figure, changes nothing" {
-  plot = small_plot_with(5, PastDay { reading: each<soil.Reading>([22], [none]) })
+  plot = with_past(small_plot(), 5, PastDay { reading: each<soil.Reading>([22], [none]) })
   expect daily(plot, dry_season(), turns_on([])) == daily(small_plot(), dry_season(), turns_on([]))
 }
 

@@ -146,11 +146,12 @@ pub fn any_grove(seed: u64) -> (List<Plot>, Season) {
   if each(false, true) { random_dry_grove(seed) } else { random_grove(seed) }
 }
 
-// Gives the plots readings up to a drawn day, and some of the ration on the water days before it,
-// whatever the daily limit.
+// Gives the plots readings up to a drawn `plan_from`, and some of the ration on the water days
+// before it, whatever the daily limit.
 pub fn with_random_record(drawn: (List<Plot>, Season), seed: u64) -> (List<Plot>, Season) {
   var rng = random.new(~seed), plots = copy drawn.0, season = copy drawn.1
   from = rng.below(season.days.size)
+  season.plan_from = season.days[from].date
   var left = season.water.ration
   for edit plot in plots {
     plot.past = season.days.map(_ => PastDay {})
@@ -236,11 +237,18 @@ fn without_a_needless_turn(
 
 fn has_room(season: Season, calendar: [List<Size>], day: Size) -> Bool {
   season.water.days.has(season.days[day].date)
+    and season.days[day].date >= (season.plan_from else season.days[0].date)
     and season.water.turns_per_day != calendar.sum(turns => turns[day])
+}
+
+fn has_ration_left(plots: [Plot], season: Season, calendar: [List<Size>]) -> Bool {
+  taken = plots.sum(plot => plot.past.sum(day => day.turns))
+  taken + calendar.sum(turns => turns.sum()) < season.water.ration
 }
 
 // Returns the calendar with each batch that the plot could start on this day, from the smallest up.
 pub fn with_each_batch(
+  plots: [Plot],
   season: Season,
   calendar: [List<Size>],
   plot: Size,
@@ -249,7 +257,7 @@ pub fn with_each_batch(
   if not has_room(season, calendar, start) { return [] }
   var grown = copy calendar, choices = List<List<List<Size>>>()
   for day in start..season.days.size {
-    while has_room(season, grown, day) and grown.sum(turns => turns.sum()) < season.water.ration {
+    while has_room(season, grown, day) and has_ration_left(plots, season, grown) {
       grown[plot][day] += 1
       choices.push(grown)
     }
@@ -267,7 +275,7 @@ fn with_best_batch(plots: [Plot], season: Season, calendar: [List<Size>]) -> Lis
   var best: List<List<Size>>? = none, best_saving = 0, best_size = 1
   for plot in 0..plots.size {
     for start in 0..season.days.size {
-      choices = with_each_batch(season, calendar, plot, start)
+      choices = with_each_batch(plots, season, calendar, plot, start)
       choice =
         choices.first_where(one => before - grove_loss(plots, season, one) >= 1000) else continue
       saving = before - grove_loss(plots, season, choice)
@@ -284,7 +292,7 @@ fn with_best_batch(plots: [Plot], season: Season, calendar: [List<Size>]) -> Lis
 // Tries every turn on the whole grove each time, then every batch, and remembers nothing.
 pub fn slow_plan(plots: [Plot], season: Season) -> List<List<Size>> {
   var calendar = plots.map(_ => season.days.map(_ => Size(0)))
-  while calendar.sum(turns => turns.sum()) < season.water.ration {
+  while has_ration_left(plots, season, calendar) {
     var choices: List<List<List<Size>>> = [calendar]
     for plot in 0..plots.size {
       for at in 0..season.days.size {

@@ -1,14 +1,15 @@
-// Spends the ration one turn at a time, each where it saves the most oil. When no single turn saves
-// any, it spends a batch of them.
+// Spends the rest of the ration one turn at a time, each where it saves the most oil. When no
+// single turn saves any, it spends a batch of them. The turns already taken are in each plot's
+// past, where the planner can't change them.
 part schedule_terms
 
 import ./batch { loss_with, with_added }
-import ./grove { Count, Plot }
+import ./grove { Count, Plot, turns_taken }
 import ./harvest { loss }
 import ./offers { Offers }
 import ./season { Season }
 
-// One plot's number of turns on each day of the season.
+// One plot's number of planned turns on each day of the season.
 pub type Turns = List<Size>
 
 // Both are positions, in the grove's plots and in the season's days.
@@ -66,16 +67,16 @@ fn needless_day(plot: Plot, season: Season, turns: [Size]) -> Size? {
   none
 }
 
-fn is_water_day(season: Season, day: Size) -> Bool { season.water.days.has(season.days[day].date) }
+fn can_plan_on(season: Season, day: Size) -> Bool { season.can_plan_on(season.days[day].date) }
 
-// Returns, for each day, the oil that one more turn would save. It is 0 if no water comes that day.
+// Returns, for each day, the oil that one more turn would save. It is 0 if no turn can go there.
 fn savings_of(plot: Plot, season: Season, turns: [Size]) -> List<Int> {
   claim result.size == season.days.size
   claim every day, saving in result { saving == gain(plot, season, turns, day) }
 
   current = loss(plot, season, turns)
   List.filled_by(season.days.size, day => {
-    if is_water_day(season, day) { current - loss(plot, season, with_turn(turns, day)) } else { 0 }
+    if can_plan_on(season, day) { current - loss(plot, season, with_turn(turns, day)) } else { 0 }
   })
 }
 
@@ -83,7 +84,7 @@ type Planner {
   plots: List<Plot>,
   season: Season,
   calendar: List<Turns>,
-  spent: Int = 0,
+  spent: Int,  // taken and planned
   spent_on: List<Int>,
 
   // Plots don't share soil, so a turn changes only its own plot's savings.
@@ -93,14 +94,15 @@ type Planner {
   claim @spent_on.size == @season.days.size
   claim every turns in @calendar { turns.size == @season.days.size }
   claim every by_day in @savings { by_day.size == @season.days.size }
-  claim @spent == @calendar.sum(turns => turns.sum()) and @spent <= @season.water.ration
-  claim every day, count in @spent_on { count == taken_on(@calendar, day) }
+  claim @spent == turns_taken(@plots) + @calendar.sum(turns => turns.sum())
+  claim @spent <= @season.water.ration
+  claim every day, count in @spent_on { count == planned_on(@calendar, day) }
   claim if @season.water.turns_per_day is some(limit) {
     every count in @spent_on { count <= limit }
   }
   claim every turns in @calendar {
     every day, count in turns {
-      if count > 0 { is_water_day(@season, day) }
+      if count > 0 { can_plan_on(@season, day) }
     }
   }
   claim every at, plot in @plots { wastes_nothing(plot, @season, @calendar[at]) }
@@ -109,6 +111,7 @@ type Planner {
   }
 
 fn Planner.new(plots: [Plot], season: Season) -> Planner {
+  require turns_taken(plots) <= season.water.ration
   claim result.plots == plots and result.season == season
   claim every turns in result.calendar { turns == no_turns(season) }
 
@@ -116,6 +119,7 @@ fn Planner.new(plots: [Plot], season: Season) -> Planner {
     plots: copy plots,
     season,
     calendar: List.filled(plots.size, no_turns(season)),
+    spent: turns_taken(plots),
     spent_on: List.filled(season.days.size, 0),
     savings: plots.map(plot => savings_of(plot, season, no_turns(season))),
   }
@@ -225,18 +229,18 @@ fn Planner.room(self) -> List<Count> {
   claim every day, count in result { @has_room_for(day, count) }
 
   List.filled_by(@season.days.size, day => {
-    if not is_water_day(@season, day) { return 0 }
+    if not can_plan_on(@season, day) { return 0 }
     if @season.water.turns_per_day is some(limit) { limit - @spent_on[day] } else { @left() }
   })
 }
 
-// Returns each plot's turns.
+// Returns each plot's planned turns.
 pub fn plan(plots: [Plot], season: Season) -> List<Turns> {
   claim terminates
   claim result.size == plots.size and every turns in result { turns.size == season.days.size }
-  claim result.sum(turns => turns.sum()) <= season.water.ration
+  claim turns_taken(plots) + result.sum(turns => turns.sum()) <= season.water.ration
   claim if season.water.turns_per_day is some(limit) {
-    every day in 0..season.days.size { taken_on(result, day) <= limit }
+    every day in 0..season.days.size { planned_on(result, day) <= limit }
   }
 
   claim every turns in result {
@@ -245,12 +249,20 @@ pub fn plan(plots: [Plot], season: Season) -> List<Turns> {
     }
   }
 
+  claim if season.plan_from is some(from) {
+    every turns in result {
+      every day, count in turns {
+        if count > 0 { season.days[day].date >= from }
+      }
+    }
+  }
+
   claim every at, plot in plots { wastes_nothing(plot, season, result[at]) }
-  claim if result.sum(turns => turns.sum()) < season.water.ration {
+  claim if turns_taken(plots) + result.sum(turns => turns.sum()) < season.water.ration {
     no_turn_saves_more(0, plots, season, result)
   }
 
-  // No plot is left worse off than if nobody had watered it.
+  // No plot is left worse off than if nobody watered it again.
   claim every at, plot in plots {
     loss(plot, season, result[at]) <= loss(plot, season, no_turns(season))
   }

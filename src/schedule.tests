@@ -1,5 +1,8 @@
-import ./fixtures { dry_season, season_of, short_season, small_plot, thin_plot, turns_on }
-import ./model { any_grove, random_dry_grove, slow_plan, with_each_batch }
+import ./fixtures {
+  dry_season, season_of, short_season, small_plot, thin_plot, turns_on, with_past,
+}
+import ./grove { PastDay }
+import ./model { any_grove, random_dry_grove, slow_plan, with_any_record, with_each_batch }
 
 fn dry_season_with(ration: grove.Count, turns_per_day: grove.Count? = none) -> Season {
   var season = dry_season()
@@ -44,7 +47,7 @@ test "with no ration, no room, no water days or no plots, nothing is spent" {
 }
 
 test "matches a planner that tries everything each time" (seed: u64) {
-  (plots, season) = any_grove(seed)
+  (plots, season) = with_any_record(any_grove(seed), seed)
   expect plan(plots, season) == slow_plan(plots, season)
 }
 
@@ -60,16 +63,16 @@ fn expect_no_wasted_turn(plots: [Plot], season: Season) {
 }
 
 test "every turn on the calendar saves oil" (seed: u64) {
-  (plots, season) = any_grove(seed)
+  (plots, season) = with_any_record(any_grove(seed), seed)
   expect_no_wasted_turn(plots, season)
 }
 
 test "no water is left over while some of it would save a litre" (seed: u64) {
-  (plots, season) = any_grove(seed)
+  (plots, season) = with_any_record(any_grove(seed), seed)
   calendar = plan(plots, season)
   for at, plot in plots {
     for start in 0..season.days.size {
-      for wetter in with_each_batch(season, calendar, at, start) {
+      for wetter in with_each_batch(plots, season, calendar, at, start) {
         expect loss(plot, season, calendar[at]) - loss(plot, season, wetter[at]) < 1000
       }
     }
@@ -142,4 +145,31 @@ test "a batch's needless turns go back to the ration, however many there are" {
   plot.layers[0].field_capacity_pct = 16
   season = short_season(Int.max_value(), [4, 5], each(5, 1_000_000_000_000))
   expect plan([plot], season) == [[0, 0, 0, 3, 1, 0]]
+}
+
+fn Season.planned_from(self, date: Int) -> Season {
+  Season { ..self, plan_from: @days[date - 1].date }
+}
+
+test "taken turns count against the ration, even if they saved nothing or went over the limit" {
+  full = with_past(small_plot(), 5, PastDay { turns: 4 })
+  expect plan([full], dry_season_with(5, 1).planned_from(6)) == [turns_on([25])]
+  expect plan([full], dry_season_with(4, 1).planned_from(6)) == [turns_on([])]
+}
+
+test "turns are planned on the day of plan_from, and not before it" {
+  expect plan([small_plot()], dry_season_with(3, 1).planned_from(15)) == [turns_on([15, 25])]
+  expect plan([small_plot()], dry_season_with(3, 1).planned_from(16)) == [turns_on([25])]
+  expect plan([small_plot()], dry_season_with(3, 1).planned_from(26)) == [turns_on([])]
+}
+
+test "a batch is no larger than it need be after a reading has wetted the topsoil" {
+  // The grove says 13 mm below the wilting point, but the reading says 4, so two turns help.
+  plot = with_past(thin_plot("Bour", 1), each(1, 3), PastDay { reading: [10] })
+  expect plan([plot], short_season(2, [3]).planned_from(3)) == [[0, 0, 2, 0, 0, 0]]
+}
+
+test "a batch is no larger than it need be after taken turns have wetted the topsoil" {
+  plot = with_past(thin_plot("Bour", 1), 1, PastDay { turns: 3 })
+  expect plan([plot], short_season(5, [1, 3]).planned_from(3)) == [[0, 0, 2, 0, 0, 0]]
 }

@@ -1,14 +1,20 @@
 // The terms in which schedule.stet states its claims. None of this is built into the program.
 part of schedule
 
-// The number of turns that all the plots take on one day.
-spec fn taken_on(calendar: [Turns], day: Int) -> Int {
+// The number of turns that are planned for all the plots on one day.
+spec fn planned_on(calendar: [Turns], day: Int) -> Int {
   calendar.sum(turns => turns.get(day) else 0)
+}
+
+// Whether this is a water day, and not before `plan_from`.
+spec fn is_water_day_ahead(season: Season, day: Int) -> Bool {
+  season.water.days.has(season.days[day].date)
+    and if season.plan_from is some(from) { season.days[day].date >= from }
 }
 
 // What one more turn on this day would save the plot.
 spec fn gain(plot: Plot, season: Season, turns: [Size], day: Size) -> Int {
-  if not season.water.days.has(season.days[day].date) { return 0 }
+  if not is_water_day_ahead(season, day) { return 0 }
   loss(plot, season, turns) - loss(plot, season, with_turn(turns, day))
 }
 
@@ -22,8 +28,8 @@ spec fn wastes_nothing(plot: Plot, season: Season, turns: [Size]) -> Bool {
 
 // Whether the calendar could take one more turn on this day, if the ration allowed it.
 spec fn is_open(season: Season, calendar: [Turns], day: Size) -> Bool {
-  season.water.days.has(season.days[day].date)
-    and if season.water.turns_per_day is some(limit) { taken_on(calendar, day) < limit }
+  is_water_day_ahead(season, day)
+    and if season.water.turns_per_day is some(limit) { planned_on(calendar, day) < limit }
 }
 
 spec fn no_turn_saves_more(most: Int, plots: [Plot], season: Season, calendar: [Turns]) -> Bool {
@@ -55,7 +61,7 @@ spec fn Planner.wins_ties(self, turn: Turn) -> Bool {
 }
 
 spec fn Planner.has_room_for(self, day: Int, count: Int) -> Bool {
-  (count == 0 or @season.water.days.has(@season.days[day].date))
+  (count == 0 or is_water_day_ahead(@season, day))
     and if @season.water.turns_per_day is some(limit) { @spent_on[day] + count <= limit }
 }
 

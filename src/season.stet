@@ -18,7 +18,19 @@ NoWeather is Shown {
   }
 }
 
-pub data Season { days: List<Day>, crop: Crop, water: Supply }
+pub data Season {
+  days: List<Day>,
+  crop: Crop,
+  water: Supply,
+  plan_from: time.Date? = none,  // none if there is no record, and the whole season is planned
+}
+
+pub fn Season.is_past(self, date: time.Date) -> Bool { @plan_from is some(from) and date < from }
+
+// Whether this is a water day that isn't past.
+pub fn Season.can_plan_on(self, date: time.Date) -> Bool {
+  not @is_past(date) and @water.days.has(date)
+}
 
 // The season lasts as long as the weather, which must have no gaps.
 pub fn Season.new(crop: Crop, water: Supply, forecast: [Weather]) -> Season {
