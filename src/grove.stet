@@ -102,8 +102,11 @@ fn as_seen(name: Str) -> Text {
   unicode.words(visible).join(" ")
 }
 
+// Two names are the same if they have the same key.
+pub fn name_key(name: Str) -> Text { unicode.name_key(as_seen(name)) }
+
 fn has_distinct_names(plots: [Plot]) -> Bool {
-  Set.of(plots.map(plot => unicode.name_key(as_seen(plot.name)))).size == plots.size
+  Set.of(plots.map(plot => name_key(plot.name))).size == plots.size
 }
 
 // Refuses a field that it doesn't know, so that a misspelled one can't fall back on its default.

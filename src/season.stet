@@ -25,6 +25,11 @@ pub data Season {
   plan_from: time.Date? = none,  // none if there is no record, and the whole season is planned
 }
 
+// Returns none if the weather doesn't cover the date.
+pub fn Season.position_of(self, date: time.Date) -> Size? {
+  @days.find_where(day => day.date == date)
+}
+
 pub fn Season.is_past(self, date: time.Date) -> Bool { @plan_from is some(from) and date < from }
 
 // Whether this is a water day that isn't past.
