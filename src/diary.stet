@@ -26,7 +26,9 @@ pub fn write<E>(plots: [Plot], season: Season, calendar: [Turns], add: fn([u8]) 
   }
 
   var out = csv.Writer.for_people(',', [:words], line_ending: :lf)
-  out.write_row(header)
+  for heading in header { out.write_cell(heading) }
+  if season.has_record() { out.write_cell("correction_mm") }
+  out.end_row()
   add(out.take_text())
   for plot_at, plot in plots {
     turns = calendar[plot_at]
@@ -35,10 +37,14 @@ pub fn write<E>(plots: [Plot], season: Season, calendar: [Turns], add: fn([u8]) 
       out.write_cell(plot.name)
       out.write_cell("{day.date}")
       out.write_cell(day.stage?.name else "")
-      out.write_cell("{turns[at]}")
+      out.write_cell("{plot.taken_on(at) + turns[at]}")
       for amount in entry.amounts() { out.write_cell("{Millimetres.units(amount)}") }
       out.write_cell("{Percentage.units(harvest.stress_of(entry.uptake, entry.demand))}")
       out.end_row()
+      if season.has_record() {
+        // The writer would put a negative number in quotes, which the last cell doesn't need.
+        add("{out.take_text().trim_suffix("\n")},{Millimetres.units(entry.correction)}\n")
+      }
     }
 
     add(out.take_text())

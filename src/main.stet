@@ -2,6 +2,7 @@ import cli
 import io
 import ./diary
 import ./grove
+import ./record
 import ./report
 import ./schedule
 import ./season { Season }
@@ -11,10 +12,13 @@ import ./weather
 data Options {
   grove: cli.File,    // JSON that describes the plots, the crop and the water
   weather: cli.File,  // CSV with the columns date, rain_mm and et0_mm
+  so_far: cli.File?,  // plan the rest of the season, given this JSON of turns taken and readings
   daily: Bool,        // print each plot's ledger for each day as CSV, in place of the report
 }
 
-Options is cli.Cli { grove as "GROVE", weather as "WEATHER" }
+Options is cli.Cli {
+  grove as "GROVE", weather as "WEATHER", so_far as "--so-far RECORD"
+}
 
 type Failure { exit_code: u8, message: LogLine }
 
@@ -43,12 +47,19 @@ fn run(options: Options) {
     fail invalid(options.weather, "{e}")
   }
 
-  calendar = schedule.plan(olives.plots, year)
+  (recorded, rest) = if options.so_far is some(file) {
+    record_text = read_input(file)
+    record.parse(record_text).applied_to(olives.plots, year) catch e { fail invalid(file, "{e}") }
+  } else {
+    (olives.plots, year)
+  }
+
+  calendar = schedule.plan(recorded, rest)
   io.with_stdout(add => {
     if options.daily {
-      diary.write(olives.plots, year, calendar, add)
+      diary.write(recorded, rest, calendar, add)
     } else {
-      add(report.text(olives.plots, year, calendar))
+      add(report.text(recorded, rest, calendar))
     }
   }) catch e {
     fail Failure { exit_code: 3, message: "the output is incomplete: {e}" }

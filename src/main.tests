@@ -1,8 +1,10 @@
+import time
 import server/scenarios { CommandResult, run_command, write_file }
 import ./fixtures { dry_weather, short_season, small_grove, thin_plot, two_plot_grove }
 import ./grove { Plot }
 import ./model { any_grove, files_of, slow_plan }
 import ./printed
+import ./soil
 
 fn with_tool(scene: fn()) {
   scenarios.run(main, autostart: false, () => {
@@ -392,4 +394,308 @@ test "a billion tiny turns that help nobody are left" with scenarios {
     """
 
   with_tool(() => { expect output_for(plots, season) == expected })
+}
+
+// A hectare with 10 cm of soil, at the wilting point at 10%. A percent is a millimetre.
+fn june_plot(name: Str, oil_litres: grove.Litres, moisture_pct: soil.Percent = 10) -> Plot {
+  var plot = Plot { ..thin_plot(name, moisture_pct), hectares: 1, oil_litres }
+  plot.layers[0].wilting_point_pct = 10
+  plot
+}
+
+// The first days of June, with a third of them for each stage. Unless told otherwise, a `june_plot`
+// wants 2 mm a day, and a turn gives it 4.
+fn june_season(ration: Int, dates: [Int], et0_mm: [Int] = [4, 4, 4, 4, 4, 4]) -> Season {
+  june = List.filled_by(et0_mm.size, at => time.Date { year: 2027, month: 6, day: at + 1 })
+  third = june.size / 3
+  crop = grove.Crop {
+    flowering: grove.Period { from: june[0], to: june[third - 1], sensitivity: 0.5 },
+    pit_hardening: grove.Period { from: june[third], to: june[2 * third - 1], sensitivity: 0.2 },
+    oil_formation: grove.Period {
+      from: june[2 * third],
+      to: june[3 * third - 1],
+      sensitivity: 0.4,
+    },
+    depletion_fraction: 1,
+  }
+
+  water = grove.Supply { ration, turn_m3: 40, days: dates.map(date => june[date - 1]) }
+  forecast = List.filled_by(june.size, at => weather.Weather {
+    date: june[at],
+    rain: 0,
+    et0: et0_mm[at] * 1000,
+  })
+
+  Season.new(crop, water, forecast)
+}
+
+fn oued_and_koudia() -> List<Plot> { [june_plot("Oued", 1000), june_plot("Koudia", 700)] }
+
+fn run_with_record(plots: [Plot], season: Season, so_far: Str, options: Str = "") -> CommandResult {
+  (grove_json, weather_csv) = files_of(plots, season)
+  write_file("june.json", grove_json)
+  write_file("june.csv", weather_csv)
+  write_file("record.json", so_far)
+  run_command("june.json june.csv --so-far record.json {options}")
+}
+
+test "the rest of the ration is planned from plan_from" with scenarios {
+  plots = oued_and_koudia()
+  season = june_season(3, [1, 3, 5])
+  so_far = """
+    \{"plan_from": "2027-06-03",
+     "turns": [\{"plot": "Koudia", "date": "2027-06-01"}]}
+    """
+
+  expected = """
+    Season  2027-06-01 to 2027-06-06
+    From    2027-06-03
+    Turns   1 taken and 2 planned of 3
+    Loss    740.0 of 1700.0 litres (43.5%)
+    Saved   384.0 litres, against not watering again
+
+    Watering calendar
+    Date        Stage          Plot    Turns   mm  Litres lost if one is missed
+    2027-06-05  Oil formation  Oued        1  4.0                         160.0
+    2027-06-05  Oil formation  Koudia      1  4.0                         224.0
+
+    Stress in each stage, and expected loss of oil
+    Plot    Taken  Planned  Flowering  Pit hardening  Oil formation   Loss  Litres lost  Lost if not watered again
+    Oued        0        1     100.0%         100.0%           0.0%  60.0%        600.0                      760.0
+    Koudia      1        1       0.0%         100.0%           0.0%  20.0%        140.0                      364.0
+
+    Water ledger, in mm
+    Plot    Start  + Correction  + Rain  + Turns  - Evaporation  - Uptake  - Drainage  = End
+    Oued     10.0           0.0     0.0      4.0            0.0       4.0         0.0   10.0
+    Koudia   10.0           0.0     0.0      8.0            0.0       8.0         0.0   10.0
+
+    """
+
+  with_tool(() => {
+    expect run_with_record(plots, season, so_far) == CommandResult { stdout: expected }
+  })
+}
+
+test "taken turns stay, though they saved nothing and went over the limit" with scenarios {
+  plots = [june_plot("Oued", 1000, 30), june_plot("Koudia", 700, 14)]
+  var season = june_season(5, [1, 3, 5])
+  season.water.turns_per_day = 1
+  so_far = """
+    \{"plan_from": "2027-06-02",
+     "turns": [\{"plot": "oued", "date": "2027-06-01", "count": 2}]}
+    """
+
+  expected = """
+    Season  2027-06-01 to 2027-06-06
+    From    2027-06-02
+    Turns   2 taken and 2 planned of 5, and 1 left because no turn saves oil on a day that has room
+    Loss    0.0 of 1700.0 litres (0.0%)
+    Saved   364.0 litres, against not watering again
+
+    Watering calendar
+    Date        Stage          Plot    Turns   mm  Litres lost if one is missed
+    2027-06-03  Pit hardening  Koudia      1  4.0                         140.0
+    2027-06-05  Oil formation  Koudia      1  4.0                         280.0
+
+    Stress in each stage, and expected loss of oil
+    Plot    Taken  Planned  Flowering  Pit hardening  Oil formation  Loss  Litres lost  Lost if not watered again
+    Oued        2        0       0.0%           0.0%           0.0%  0.0%          0.0                        0.0
+    Koudia      0        2       0.0%           0.0%           0.0%  0.0%          0.0                      364.0
+
+    Water ledger, in mm
+    Plot    Start  + Correction  + Rain  + Turns  - Evaporation  - Uptake  - Drainage  = End
+    Oued     30.0           0.0     0.0      8.0            0.0      12.0         8.0   18.0
+    Koudia   14.0           0.0     0.0      8.0            0.0      12.0         0.0   10.0
+
+    """
+
+  with_tool(() => {
+    expect run_with_record(plots, season, so_far) == CommandResult { stdout: expected }
+  })
+}
+
+test "readings correct the ledger, and the plan follows them" with scenarios {
+  var oued = june_plot("Oued", 1000, 20)
+  oued.layers = [oued.layers[0], oued.layers[0]]
+  oued.root_depth_cm = 20
+  plots = [oued, june_plot("Koudia", 700, 14)]
+  season = june_season(1, [3, 5])
+  so_far = """
+    \{"plan_from": "2027-06-05",
+     "readings": [\{"plot": "Oued", "date": "2027-06-02", "moisture_pct": [null, 10]},
+                  \{"plot": "Oued", "date": "2027-06-05", "moisture_pct": [11, null]},
+                  \{"plot": "Koudia", "date": "2027-06-03", "moisture_pct": [17]}]}
+    """
+
+  expected = """
+    Season  2027-06-01 to 2027-06-06
+    From    2027-06-05
+    Turns   0 taken and 1 planned of 1
+    Loss    70.0 of 1700.0 litres (4.1%)
+    Saved   300.0 litres, against not watering again
+
+    Watering calendar
+    Date        Stage          Plot  Turns   mm  Litres lost if one is missed
+    2027-06-05  Oil formation  Oued      1  4.0                         300.0
+
+    Stress in each stage, and expected loss of oil
+    Plot    Taken  Planned  Flowering  Pit hardening  Oil formation   Loss  Litres lost  Lost if not watered again
+    Oued        0        1       0.0%           0.0%           0.0%   0.0%          0.0                      300.0
+    Koudia      0        0       0.0%           0.0%          25.0%  10.0%         70.0                       70.0
+
+    Water ledger, in mm
+    Plot    Start  + Correction  + Rain  + Turns  - Evaporation  - Uptake  - Drainage  = End
+    Oued     40.0         -11.0     0.0      4.0            0.0      12.0         0.0   21.0
+    Koudia   14.0           7.0     0.0      0.0            0.0      11.0         0.0   10.0
+
+    """
+
+  with_tool(() => {
+    expect run_with_record(plots, season, so_far) == CommandResult { stdout: expected }
+  })
+}
+
+test "--daily counts both kinds of turn, and ends with the correction" with scenarios {
+  var oued = Plot { ..june_plot("Oued", 1000, 20), evaporation_coefficient: 0.5 }
+  oued.layers[0].thickness_cm = 20
+  oued.root_depth_cm = 20
+  plots = [oued, june_plot("Koudia", 700, 12)]
+  var season = june_season(2, [1, 2], [0, 5, 0])
+  season.water.turn_m3 = 100
+  so_far = """
+    \{"plan_from": "2027-06-02",
+     "turns": [\{"plot": "Oued", "date": "2027-06-01"}],
+     "readings": [\{"plot": "Oued", "date": "2027-06-02", "moisture_pct": [15]},
+                  \{"plot": "Koudia", "date": "2027-06-02", "moisture_pct": [10.5]}]}
+    """
+
+  expected = """
+    plot,date,stage,turns,start_mm,rain_mm,irrigation_mm,evaporation_mm,uptake_mm,drainage_mm,end_mm,stress_pct,correction_mm
+    Oued,2027-06-01,flowering,1,40.000,0.000,10.000,0.000,0.000,0.000,50.000,0.0000,0.000
+    Oued,2027-06-02,pit_hardening,0,50.000,0.000,0.000,1.250,2.500,0.000,26.250,0.0000,-20.000
+    Oued,2027-06-03,oil_formation,0,26.250,0.000,0.000,0.000,0.000,0.000,26.250,0.0000,0.000
+    Koudia,2027-06-01,flowering,0,12.000,0.000,0.000,0.000,0.000,0.000,12.000,0.0000,0.000
+    Koudia,2027-06-02,pit_hardening,1,12.000,0.000,10.000,0.000,2.500,0.000,18.000,0.0000,-1.500
+    Koudia,2027-06-03,oil_formation,0,18.000,0.000,0.000,0.000,0.000,0.000,18.000,0.0000,0.000
+
+    """
+
+  with_tool(() => {
+    expect run_with_record(plots, season, so_far, "--daily") == CommandResult { stdout: expected }
+  })
+}
+
+test "a batch starts from the soil as it was read" with scenarios {
+  plots = [june_plot("Oued", 1000, 1)]
+  var season = june_season(6, [1, 3, 5])
+  season.water.turn_m3 = 10
+  season.water.turns_per_day = 3
+  so_far = """
+    \{"plan_from": "2027-06-03",
+     "turns": [\{"plot": "Oued", "date": "2027-06-01"}],
+     "readings": [\{"plot": "Oued", "date": "2027-06-03", "moisture_pct": [8]}]}
+    """
+
+  expected = """
+    Season  2027-06-01 to 2027-06-06
+    From    2027-06-03
+    Turns   1 taken and 5 planned of 6
+    Loss    640.0 of 1000.0 litres (64.0%)
+    Saved   120.0 litres, against not watering again
+
+    Watering calendar
+    Date        Stage          Plot  Turns   mm  Litres lost if one is missed
+    2027-06-03  Pit hardening  Oued      2  2.0                          40.0
+    2027-06-05  Oil formation  Oued      3  3.0                          40.0
+
+    Stress in each stage, and expected loss of oil
+    Plot  Taken  Planned  Flowering  Pit hardening  Oil formation   Loss  Litres lost  Lost if not watered again
+    Oued      1        5     100.0%         100.0%          25.0%  64.0%        640.0                      760.0
+
+    Water ledger, in mm
+    Plot  Start  + Correction  + Rain  + Turns  - Evaporation  - Uptake  - Drainage  = End
+    Oued    1.0           6.0     0.0      6.0            0.0       3.0         0.0   10.0
+
+    """
+
+  with_tool(() => {
+    expect run_with_record(plots, season, so_far) == CommandResult { stdout: expected }
+  })
+}
+
+test "says when turns are left because no water day remains" with scenarios {
+  plots = oued_and_koudia()
+  var season = june_season(4, [1, 3, 5])
+  season.days[1].rain = 1000
+  so_far = """
+    \{"plan_from": "2027-06-06",
+     "turns": [\{"plot": "Oued", "date": "2027-06-01"},
+               \{"plot": "Oued", "date": "2027-06-05"},
+               \{"plot": "Koudia", "date": "2027-06-03"}]}
+    """
+
+  expected = """
+    Season  2027-06-01 to 2027-06-06
+    From    2027-06-06
+    Turns   3 taken and 0 planned of 4, and 1 left because no water day remains
+    Loss    587.5 of 1700.0 litres (34.6%)
+    Saved   0.0 litres, against not watering again
+
+    Watering calendar
+    No turns.
+
+    Stress in each stage, and expected loss of oil
+    Plot    Taken  Planned  Flowering  Pit hardening  Oil formation   Loss  Litres lost  Lost if not watered again
+    Oued        2        0       0.0%          75.0%           0.0%  15.0%        150.0                      150.0
+    Koudia      1        0      75.0%           0.0%         100.0%  62.5%        437.5                      437.5
+
+    Water ledger, in mm
+    Plot    Start  + Correction  + Rain  + Turns  - Evaporation  - Uptake  - Drainage  = End
+    Oued     10.0           0.0     1.0      8.0            0.0       9.0         0.0   10.0
+    Koudia   10.0           0.0     1.0      4.0            0.0       5.0         0.0   10.0
+
+    """
+
+  with_tool(() => {
+    expect run_with_record(plots, season, so_far) == CommandResult { stdout: expected }
+  })
+}
+
+test "a turn on the day of plan_from is refused" with scenarios {
+  so_far = """
+    \{"plan_from": "2027-06-03",
+     "turns": [\{"plot": "Koudia", "date": "2027-06-01"},
+               \{"plot": "Oued", "date": "2027-06-03"}]}
+    """
+
+  with_tool(() => {
+    expect run_with_record(oued_and_koudia(), june_season(3, [1, 3, 5]), so_far)
+      == refused(1, "record.json: turns: Oued on 2027-06-03: a turn must be before plan_from")
+  })
+}
+
+test "more turns than the ration are refused" with scenarios {
+  so_far = """
+    \{"plan_from": "2027-06-04",
+     "turns": [\{"plot": "Koudia", "date": "2027-06-01", "count": 2},
+               \{"plot": "Oued", "date": "2027-06-03", "count": 2}]}
+    """
+
+  with_tool(() => {
+    expect run_with_record(oued_and_koudia(), june_season(3, [1, 3, 5]), so_far) == refused(
+      1,
+      "record.json: turns: Oued on 2027-06-03: its count makes more turns than the ration",
+    )
+  })
+}
+
+test "a record that isn't JSON exits with 1, and one that can't be read with 2" with scenarios {
+  with_tool(() => {
+    write_file("record.json", each("", "[]", `{"plan_from": "2027-05-20"`, `{"plan_from": "May"}`))
+    outcome = run_command("grove.json weather.csv --so-far record.json")
+    expect outcome.exit_code == 1 and outcome.stdout.is_empty()
+    expect outcome.stderr.starts_with("olive-turns: record.json: ")
+    expect run_command("grove.json weather.csv --so-far none.json")
+      == refused(2, "none.json: no such file or folder")
+  })
 }

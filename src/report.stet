@@ -2,7 +2,7 @@
 part report_terms
 
 import unicode { Align }
-import ./grove { Plot, Stage }
+import ./grove { Plot, Stage, turns_taken }
 import ./harvest { full_stress }
 import ./ledger
 import ./schedule { Turns }
@@ -16,6 +16,16 @@ fn one_place(thousandths: Int) -> Text {
 
   tenths = (thousandths + 50) / 100
   if tenths == 0 and thousandths > 0 { "<0.1" } else { "{tenths / 10}.{tenths % 10}" }
+}
+
+fn signed_one_place(thousandths: Int) -> Text {
+  claim if thousandths >= 0 {
+    is_rounded(result, thousandths)
+  } else {
+    result.size > 0 and result[0] == '-' and is_rounded(result.bytes[1..], -thousandths)
+  }
+
+  if thousandths < 0 { "-{one_place(-thousandths)}" } else { one_place(thousandths) }
 }
 
 fn percent(part: Int, whole: Int) -> Text {
@@ -65,22 +75,48 @@ fn grove_loss(plots: [Plot], season: Season, calendar: [Turns]) -> Int {
   loss
 }
 
+fn why_left(season: Season) -> Str {
+  if season.has_record() and season.water.days.all(date => season.is_past(date)) {
+    "no water day remains"
+  } else if season.water.turns_per_day is none {
+    "no turn saves oil"
+  } else {
+    "no turn saves oil on a day that has room"
+  }
+}
+
+fn turns_used(season: Season, taken: Int, planned: Int) -> Text {
+  claim result.starts_with(
+    if season.has_record() { "{taken} taken and {planned} planned of " } else { "{planned} of " }
+  )
+
+  ration = season.water.ration
+  left = ration - taken - planned
+  unspent = if left == 0 { "" } else { ", and {left} left because {why_left(season)}" }
+  if season.has_record() {
+    "{taken} taken and {planned} planned of {ration}{unspent}"
+  } else {
+    "{planned} of {ration} spent{unspent}"
+  }
+}
+
 fn summary(plots: [Plot], season: Season, calendar: [Turns]) -> Text {
   claim result.contains("\nLoss    {one_place(grove_loss(plots, season, calendar))} of ")
-  claim result.contains("\nTurns   {calendar.sum(turns => turns.sum())} of ")
+  claim result.contains(
+    "\nTurns   {turns_used(season, turns_taken(plots), calendar.sum(turns => turns.sum()))}\n"
+  )
 
   full_yield = plots.sum(plot => plot.oil_litres.units)
   loss = grove_loss(plots, season, calendar)
   unwatered_loss = grove_loss(plots, season, List.filled(plots.size, schedule.no_turns(season)))
-  spent = calendar.sum(turns => turns.sum())
-  left = season.water.ration - spent
-  reason = if season.water.turns_per_day is none { "" } else { " on a day that has room" }
-  unspent = if left == 0 { "" } else { ", and {left} left because no turn saves oil{reason}" }
+  used = turns_used(season, turns_taken(plots), calendar.sum(turns => turns.sum()))
+  from = if season.plan_from is some(date) { "\nFrom    {date}" } else { "" }
+  again = if season.has_record() { " again" } else { "" }
   """
-    Season  {season.days[0].date} to {season.days[season.days.size - 1].date}
-    Turns   {spent} of {season.water.ration} spent{unspent}
+    Season  {season.days[0].date} to {season.days[season.days.size - 1].date}{from}
+    Turns   {used}
     Loss    {one_place(loss)} of {one_place(full_yield)} litres ({percent(loss, full_yield)})
-    Saved   {one_place(unwatered_loss - loss)} litres, against not watering
+    Saved   {one_place(unwatered_loss - loss)} litres, against not watering{again}
 
     """
 }
@@ -136,7 +172,9 @@ fn loss_row(plot: Plot, season: Season, turns: [Size]) -> List<Text> {
   claim shows_loss(result, plot, season, turns)
 
   entries = ledger.daily(plot, season, turns)
-  var row: List<Text> = [plot.name, "{turns.sum()}"]
+  var row: List<Text> = [plot.name]
+  if season.has_record() { row.push("{plot.taken()}") }
+  row.push("{turns.sum()}")
   for stage in Stage.all {
     row.push(percent(harvest.stress_in(stage, season, entries), full_stress))
   }
@@ -154,9 +192,15 @@ fn losses(plots: [Plot], season: Season, calendar: [Turns]) -> Text {
       and every at, plot in plots { rows[at + 1] == loss_row(plot, season, calendar[at]) }
   }
 
-  var header: List<Text> = ["Plot", "Turns"]
+  var header: List<Text> = if season.has_record() {
+    ["Plot", "Taken", "Planned"]
+  } else {
+    ["Plot", "Turns"]
+  }
+
   for stage in Stage.all { header.push(stage.title) }
-  header.append(["Loss", "Litres lost", "Lost if unwatered"])
+  header.append(["Loss", "Litres lost"])
+  header.push(if season.has_record() { "Lost if not watered again" } else { "Lost if unwatered" })
 
   var rows: List<List<Text>> = [header]
   for at, plot in plots { rows.push(loss_row(plot, season, calendar[at])) }
@@ -167,7 +211,9 @@ fn ledger_row(plot: Plot, season: Season, turns: [Size]) -> List<Text> {
   claim shows_ledger(result, plot, season, turns)
 
   total = ledger.total(ledger.daily(plot, season, turns))
-  [plot.name] + total.amounts().map(amount => one_place(amount))
+  var row: List<Text> = [plot.name] + total.amounts().map(amount => one_place(amount))
+  if season.has_record() { row.insert(2, signed_one_place(total.correction)) }
+  row
 }
 
 fn ledgers(plots: [Plot], season: Season, calendar: [Turns]) -> Text {
@@ -177,10 +223,12 @@ fn ledgers(plots: [Plot], season: Season, calendar: [Turns]) -> Text {
       and every at, plot in plots { rows[at + 1] == ledger_row(plot, season, calendar[at]) }
   }
 
-  var rows: List<List<Text>> = [
-    ["Plot", "Start", "+ Rain", "+ Turns", "- Evaporation", "- Uptake", "- Drainage", "= End"],
+  var header: List<Text> = [
+    "Plot", "Start", "+ Rain", "+ Turns", "- Evaporation", "- Uptake", "- Drainage", "= End",
   ]
+  if season.has_record() { header.insert(2, "+ Correction") }
 
+  var rows: List<List<Text>> = [header]
   for at, plot in plots { rows.push(ledger_row(plot, season, calendar[at])) }
   section("Water ledger, in mm", rows, 1)
 }

@@ -6,6 +6,9 @@ import ./printed { cells_of }
 expect [0, 1, 49, 50, 149, 150, 12_960].map(n => one_place(n))
   == ["0.0", "<0.1", "<0.1", "0.1", "0.1", "0.2", "13.0"]
 
+expect [-1, -49, -50, -149, -150, 0, 150].map(n => signed_one_place(n))
+  == ["-<0.1", "-<0.1", "-0.1", "-0.1", "-0.2", "0.0", "0.2"]
+
 expect percent(123_499, 1_000_000) == "12.3%" and percent(0, 0) == "0.0%"
 
 test "a loss or a stress that would round away isn't shown as none" {
@@ -26,6 +29,19 @@ test "says when turns are left because the days that need them are full" {
   season.water.turns_per_day = 0
   expect text([small_plot()], season, [turns_on([])])
     .contains("0 of 2 spent, and 2 left because no turn saves oil on a day that has room\n")
+}
+
+test "no water day remains only if there is a record, and none is on or after plan_from" {
+  var season = dry_season()
+  season.water.turns_per_day = 0
+  season.plan_from = season.days[24].date
+  expect why_left(season) == "no turn saves oil on a day that has room"
+  season.plan_from = season.days[25].date
+  expect why_left(season) == "no water day remains"
+  season.water.days = []
+  expect why_left(season) == "no water day remains"
+  season.plan_from = none
+  expect why_left(season) == "no turn saves oil on a day that has room"
 }
 
 test "a plot's name can't break the table or control the terminal" {

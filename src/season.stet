@@ -30,6 +30,8 @@ pub fn Season.position_of(self, date: time.Date) -> Size? {
   @days.find_where(day => day.date == date)
 }
 
+pub fn Season.has_record(self) -> Bool { @plan_from is not none }
+
 pub fn Season.is_past(self, date: time.Date) -> Bool { @plan_from is some(from) and date < from }
 
 // Whether this is a water day that isn't past.
