@@ -2,7 +2,7 @@ import time
 import server/scenarios { CommandResult, run_command, write_file }
 import ./fixtures { dry_weather, short_season, small_grove, thin_plot, two_plot_grove }
 import ./grove { Plot }
-import ./model { any_grove, files_of, slow_plan }
+import ./model { any_grove, files_of, record_of, slow_plan, with_any_record }
 import ./printed
 import ./soil
 
@@ -77,13 +77,19 @@ fn output_for(plots: [Plot], season: Season, options: Str = "") -> Text {
   (grove_json, weather_csv) = files_of(plots, season)
   write_file("drawn.json", grove_json)
   write_file("drawn.csv", weather_csv)
-  outcome = run_command("drawn.json drawn.csv {options}")
+  var command = "drawn.json drawn.csv {options}"
+  if record_of(plots, season) is some(so_far) {
+    write_file("drawn_record.json", so_far)
+    command.add(" --so-far drawn_record.json")
+  }
+
+  outcome = run_command(command)
   expect outcome.exit_code == 0 and outcome.stderr.is_empty()
   outcome.stdout
 }
 
 test "the printed losses are those of the printed calendar" (seed: u64) with scenarios {
-  (plots, season) = any_grove(seed)
+  (plots, season) = with_any_record(any_grove(seed), seed)
   with_tool(() => {
     shown = output_for(plots, season)
     expect printed.calendar_in(shown, plots, season) == slow_plan(plots, season)
@@ -94,12 +100,25 @@ test "the printed losses are those of the printed calendar" (seed: u64) with sce
 }
 
 test "the printed ledgers are those of the printed calendar" (seed: u64) with scenarios {
-  (plots, season) = any_grove(seed)
+  (plots, season) = with_any_record(any_grove(seed), seed)
   with_tool(() => {
     shown = output_for(plots, season)
     printed.expect_ledgers_of_calendar(shown, plots, season)
     printed.expect_diary_of_calendar(output_for(plots, season, "--daily"), shown, plots, season)
   })
+}
+
+fn with_extreme_record(drawn: (List<Plot>, Season)) -> (List<Plot>, Season) {
+  parsed = record.parse("""
+    \{"plan_from": "2027-05-15",
+     "turns": [\{"plot": "Aïn", "date": "2027-05-05"}],
+     "readings": [\{"plot": "Aïn", "date": "2027-05-02", "moisture_pct": [0]},
+                  \{"plot": "Aïn", "date": "2027-05-03", "moisture_pct": [100]},
+                  \{"plot": "Aïn", "date": "2027-05-04", "moisture_pct": [100]},
+                  \{"plot": "Aïn", "date": "2027-05-15", "moisture_pct": [0.01]}]}
+    """)
+
+  parsed.applied_to(drawn.0, drawn.1)
 }
 
 test "the printed figures hold at the ends of every range" with scenarios {
@@ -113,8 +132,8 @@ test "the printed figures hold at the ends of every range" with scenarios {
       `"crop_coefficient": 2, "evaporation_coefficient": 2`,
     )
   weather_csv = dry_weather().replace(",10\n", ",50\n").replace("05-20,0,", "05-20,2000,")
-  plots = grove.parse(grove_json).plots
-  season = fixtures.season_of(grove_json, weather_csv)
+  drawn = (grove.parse(grove_json).plots, fixtures.season_of(grove_json, weather_csv))
+  (plots, season) = if each(false, true) { with_extreme_record(drawn) } else { drawn }
   with_tool(() => {
     shown = output_for(plots, season)
     printed.expect_turns_add_up(shown, plots, season)
@@ -697,5 +716,26 @@ test "a record that isn't JSON exits with 1, and one that can't be read with 2" 
     expect outcome.stderr.starts_with("olive-turns: record.json: ")
     expect run_command("grove.json weather.csv --so-far none.json")
       == refused(2, "none.json: no such file or folder")
+  })
+}
+
+test "a record of following the calendar so far leaves the past as it was" (seed: u64, day: u8)
+    with scenarios {
+  (plots, season) = any_grove(seed)
+  from = Int(day) % season.days.size
+  var followed = copy plots
+  for at, turns in schedule.plan(plots, season) {
+    followed[at].past = List.filled_by(turns.size, on => grove.PastDay {
+      turns: if on < from { turns[on] } else { 0 },
+    })
+  }
+
+  with_tool(() => {
+    first = output_for(plots, season, "--daily")
+    again = output_for(followed, Season { ..season, plan_from: season.days[from].date }, "--daily")
+    expect again.lines().size == first.lines().size
+    for at, row in first.lines()[1..] {
+      if at % season.days.size < from { expect again.lines()[at + 1] == "{row},0.000" }
+    }
   })
 }

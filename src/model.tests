@@ -4,6 +4,7 @@ import random
 import time
 import ./grove { Crop, Grove, PastDay, Period, Plot, Supply }
 import ./harvest { loss }
+import ./record
 import ./season { Season }
 import ./soil { Layer }
 import ./units { Fraction }
@@ -192,6 +193,25 @@ pub fn files_of(plots: [Plot], season: Season) -> (Text, Text) {
   }
 
   (json.encode(Grove { water: season.water, crop: season.crop, plots: copy plots }), weather_csv)
+}
+
+// Returns the record's JSON, with the latest entries first, or none if there is no record.
+pub fn record_of(plots: [Plot], season: Season) -> Text? {
+  var so_far = record.Record { plan_from: try season.plan_from }
+  for at, day in reverse season.days {
+    for plot in plots {
+      past = plot.past[at]
+      if past.turns > 0 {
+        so_far.turns.push(record.TurnEntry { plot: plot.name, date: day.date, count: past.turns })
+      }
+
+      if past.reading is some(moisture_pct) {
+        so_far.readings.push(record.ReadingEntry { plot: plot.name, date: day.date, moisture_pct })
+      }
+    }
+  }
+
+  json.encode(so_far)
 }
 
 fn layer_bottoms_mm(plot: Plot) -> List<Int> {

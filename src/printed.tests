@@ -1,12 +1,12 @@
 // Reads what the command prints, and checks NOTES.md's rules on that. It is given no calendar, so
-// every figure is held to the turns that were printed.
+// every figure is held to the record and the turns that were printed.
 import csv
 import ./grove { Plot, Stage }
 import ./harvest
 import ./ledger { Ledger }
 import ./season { Season }
 
-// Each plot's number of turns on each day.
+// Each plot's number of planned turns on each day.
 pub type Calendar = List<List<Size>>
 
 // Columns are at least two spaces apart, and a cell may have single ones. A direction mark is
@@ -28,6 +28,8 @@ fn table_of(report: Str, title: Str) -> List<List<Text>> {
 fn number(cell: Str) -> F64 { cell.to_float() else panic("not a number: {cell}") }
 
 fn expect_rounded(cell: Str, exact: F64) {
+  expect cell.starts_with("-") == (exact < 0.0)
+  if exact < 0.0 { return expect_rounded(cell[1..], -exact) }
   match cell {
     "0.0" => expect exact == 0.0
     "<0.1" => expect 0.0 < exact < 0.05
@@ -46,6 +48,8 @@ fn expect_percent(cell: Str, part: Int, whole: Int) {
 fn unwatered_loss(plot: Plot, season: Season) -> Int {
   harvest.loss(plot, season, season.days.map(_ => Size(0)))
 }
+
+fn taken_by(plot: Plot) -> Int { plot.past.sum(day => day.turns) }
 
 pub fn calendar_in(report: Str, plots: [Plot], season: Season) -> Calendar {
   var calendar = plots.map(_ => season.days.map(_ => Size(0)))
@@ -86,13 +90,15 @@ pub fn expect_losses_of_calendar(report: Str, plots: [Plot], season: Season) {
   rows = table_of(report, "Stress in each stage")
   expect rows.size == plots.size
   for at, plot in plots {
-    [name, turns, _, _, _, share, litres, unwatered] = rows[at] else panic("a row lacks a cell")
+    var row = copy rows[at]
+    if season.has_record() { expect row.remove(1) == "{taken_by(plot)}" }
+    [name, turns, _, _, _, share, litres, unwatered] = row else panic("a row lacks a cell")
     expect name == plot.name and turns == "{calendar[at].sum()}"
 
     entries = ledger.daily(plot, season, calendar[at])
     for stage in Stage.all {
       stress = harvest.stress_in(stage, season, entries)
-      expect_percent(rows[at][2 + Int(stage)], stress, harvest.full_stress)
+      expect_percent(row[2 + Int(stage)], stress, harvest.full_stress)
     }
 
     loss = harvest.loss(plot, season, calendar[at])
@@ -105,11 +111,19 @@ pub fn expect_losses_of_calendar(report: Str, plots: [Plot], season: Season) {
 // Rule 6, for the whole grove.
 pub fn expect_summary_of_calendar(report: Str, plots: [Plot], season: Season) {
   calendar = calendar_in(report, plots, season)
-  lines = report.lines()
-  spent = calendar.sum(turns => turns.sum())
-  left = season.water.ration - spent
-  expect lines[1].starts_with("Turns   {spent} of {season.water.ration} spent")
-  expect if left == 0 { lines[1].ends_with("spent") } else { lines[1].contains(" {left} left ") }
+  var lines = report.lines()
+  if season.plan_from is some(from) { expect lines.remove(1) == "From    {from}" }
+
+  (taken, planned) = (plots.sum(plot => taken_by(plot)), calendar.sum(turns => turns.sum()))
+  used = if season.has_record() {
+    "Turns   {taken} taken and {planned} planned of {season.water.ration}"
+  } else {
+    "Turns   {planned} of {season.water.ration} spent"
+  }
+
+  left = season.water.ration - taken - planned
+  expect left >= 0
+  expect if left == 0 { lines[1] == used } else { lines[1].starts_with("{used}, and {left} left ") }
 
   loss = List.filled_by(plots.size, at => harvest.loss(plots[at], season, calendar[at])).sum()
   crop = plots.sum(plot => plot.oil_litres.units)
@@ -142,20 +156,24 @@ pub fn expect_ledgers_of_calendar(report: Str, plots: [Plot], season: Season) {
   rows = table_of(report, "Water ledger")
   expect rows.size == plots.size
   for at, plot in plots {
-    expect rows[at].size == 8 and rows[at][0] == plot.name
-
-    days = ledger.daily(plot, season, calendar[at]).map(entry => terms_of(entry))
-    expect_amount(rows[at][1], days[0][0])
-    for term in 1..=5 {
-      expect_amount(rows[at][1 + term], days.sum(terms => terms[term]))
+    var row = copy rows[at]
+    entries = ledger.daily(plot, season, calendar[at])
+    if season.has_record() {
+      expect_amount(row.remove(2), entries.sum(entry => entry.correction))
     }
 
-    expect_amount(rows[at][7], days[days.size - 1][6])
+    expect row.size == 8 and row[0] == plot.name
+
+    days = entries.map(entry => terms_of(entry))
+    expect_amount(row[1], days[0][0])
+    for term in 1..=5 { expect_amount(row[1 + term], days.sum(terms => terms[term])) }
+
+    expect_amount(row[7], days[days.size - 1][6])
 
     // Ten cubic metres on a hectare are a millimetre, and a turn's depth is rounded to 0.001 mm.
-    turns = F64(calendar[at].sum())
+    turns = F64(taken_by(plot) + calendar[at].sum())
     mm = turns * F64(season.water.turn_m3) / F64(plot.hectares) / 10.0
-    expect (number(rows[at][3]) - mm).abs() < 0.050_001 + 0.001 * turns
+    expect (number(row[3]) - mm).abs() < 0.050_001 + 0.001 * turns
   }
 }
 
@@ -178,9 +196,13 @@ data DailyRow {
 
 DailyRow is csv.Csv
 
-// Rule 5, for the output of --daily. Its turns have to be those of the report.
+data Corrected { correction_mm: Millimetres }
+Corrected is csv.Csv
+
+// Rule 5, for the output of --daily. Its turns have to be those of the record and the report.
 pub fn expect_diary_of_calendar(diary: Str, report: Str, plots: [Plot], season: Season) {
   calendar = calendar_in(report, plots, season)
+  expect diary.lines()[0].ends_with(",stress_pct,correction_mm") == season.has_record()
   var reader = csv.named_reader(diary, ',')
   for at, plot in plots {
     entries = ledger.daily(plot, season, calendar[at])
@@ -189,8 +211,15 @@ pub fn expect_diary_of_calendar(diary: Str, report: Str, plots: [Plot], season: 
       row = reader.decode<DailyRow>()
       expect row.plot == plot.name and row.date == "{day.date}"
       expect (row.stage else "") == (day.stage?.name else "")
-      expect row.turns == calendar[at][day_at]
-      expect row.start_mm + row.rain_mm + row.irrigation_mm
+      expect row.turns == (plot.past.get(day_at)?.turns else 0) + calendar[at][day_at]
+
+      correction_mm: Millimetres = if season.has_record() {
+        reader.decode<Corrected>().correction_mm
+      } else {
+        0
+      }
+
+      expect row.start_mm + correction_mm + row.rain_mm + row.irrigation_mm
         == row.evaporation_mm + row.uptake_mm + row.drainage_mm + row.end_mm
 
       entry = entries[day_at]
@@ -204,6 +233,7 @@ pub fn expect_diary_of_calendar(diary: Str, report: Str, plots: [Plot], season: 
         row.end_mm,
       ]
       expect amounts.map(mm => mm.units) == terms_of(entry)
+      expect correction_mm.units == entry.correction
 
       met = if entry.demand == 0 { 1.0 } else { F64(entry.uptake) / F64(entry.demand) }
       expect (row.stress_pct - 100.0 * (1.0 - met)).abs() < 0.000_101
