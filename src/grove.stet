@@ -79,7 +79,14 @@ pub fn Plot.taken_on(self, day: Int) -> Count { @past.get(day)?.turns else 0 }
 
 pub fn Plot.taken(self) -> Count { @past.sum(day => day.turns) }
 
-pub fn turns_taken(plots: [Plot]) -> Count { plots.sum(plot => plot.taken()) }
+pub fn turns_taken(plots: [Plot]) -> Count {
+  claim result == total_taken(plots)
+
+  plots.sum(plot => plot.past.sum(day => day.turns))
+}
+
+// The same total for claims, where it can't overflow.
+pub spec fn total_taken(plots: [Plot]) -> Int { plots.sum(plot => plot.past.sum(day => day.turns)) }
 
 pub type Plots = List<Plot> where has_distinct_names(it), "two plots have the same name"
 pub type Name = Text where not as_seen(it).is_empty(), "can't be blank"

@@ -113,6 +113,8 @@ pub fn daily(plot: Plot, season: Season, turns: [Size]) -> List<Ledger> {
   spec first_morning = ground.total()
   for at in 0..season.days.size {
     invariant first_morning == if at == 0 { ground.total() } else { entries[0].start }
+    invariant entries.sum(entry => entry.irrigation)
+      == (plot.past.first_items(at).sum(day => day.turns) + turns[..at].sum()) * depth
     invariant entries.size == at and if at > 0 { entries[at - 1].end == ground.total() }
 
     entries.push(pass_day(edit ground, plot, season, at, (plot.taken_on(at) + turns[at]) * depth))

@@ -31,6 +31,13 @@ fn read_input(file: cli.File) -> Text {
 }
 
 fn run(options: Options) {
+  // With a record, the planner is given the plots and the season that the record made.
+  claim before schedule.plan(plots, season) {
+    if options.so_far is not none {
+      last record.Record.applied_to returned made and made.0 == plots and made.1 == season
+    }
+  }
+
   // What is printed is the planner's calendar for the same plots and season.
   claim before report.text(plots, season, calendar) {
     schedule.plan(plots, season) returned calendar

@@ -1,7 +1,9 @@
 // The record of the season so far: the turns that were taken, and the soil's readings.
+part record_terms
+
 import json { Json }
 import time
-import ./grove { PastDay, Plot, name_key, turns_taken }
+import ./grove { PastDay, Plot, name_key, total_taken }
 import ./ledger
 import ./season { Season }
 import ./soil { Reading }
@@ -62,13 +64,36 @@ pub fn parse(text: Str) -> Record {
 
 // Returns the plots with their pasts, and the season to be planned from `plan_from`.
 pub fn Record.applied_to(self, plots: [Plot], season: Season) -> (List<Plot>, Season) {
+  claim if succeeds { result.1 == Season { ..season, plan_from: @plan_from } }
+  claim if succeeds { differ_only_in_past(result.0, plots, season) }
+
+  // Every turn that was taken stays, no other is made up, and they are within the ration.
+  claim if succeeds {
+    every entry in @turns { has_turns(result.0, season, entry) }
+  }
+
+  claim if succeeds {
+    total_taken(result.0) == @turns.sum(entry => entry.count)
+      and total_taken(result.0) <= season.water.ration
+  }
+
+  claim if succeeds {
+    every plot in result.0 { ends_by(plot, season, @plan_from) }
+  }
+
   if season.position_of(@plan_from) is none { fail Mistake.plan_from(@plan_from) }
 
   rest = Season { ..season, plan_from: @plan_from }
   names = plots.map(plot => name_key(plot.name))
   var recorded = plots.map(plot => Plot { ..plot, past: List.filled(season.days.size, PastDay {}) })
   var left = season.water.ration
-  for entry in @turns {
+  for done, entry in @turns {
+    invariant differ_only_in_past(recorded, plots, season)
+    invariant every plot in recorded { ends_by(plot, season, @plan_from) }
+    invariant every earlier in 0..done { has_turns(recorded, season, @turns[earlier]) }
+    invariant total_taken(recorded) == @turns[..done].sum(earlier => earlier.count)
+    invariant 0 <= left and total_taken(recorded) + left == season.water.ration
+
     {
       at = names.find(name_key(entry.plot)) else fail Problem.unknown_plot
       add_turns(edit recorded[at], rest, entry, left)
@@ -80,6 +105,11 @@ pub fn Record.applied_to(self, plots: [Plot], season: Season) -> (List<Plot>, Se
   }
 
   for entry in @readings {
+    invariant differ_only_in_past(recorded, plots, season)
+    invariant every plot in recorded { ends_by(plot, season, @plan_from) }
+    invariant every taken in @turns { has_turns(recorded, season, taken) }
+    invariant total_taken(recorded) + left == season.water.ration
+
     {
       at = names.find(name_key(entry.plot)) else fail Problem.unknown_plot
       add_reading(edit recorded[at], rest, entry, @plan_from)
@@ -93,6 +123,10 @@ pub fn Record.applied_to(self, plots: [Plot], season: Season) -> (List<Plot>, Se
 
 // `left` is what the earlier entries have left of the ration.
 fn add_turns(edit plot: Plot, season: Season, entry: TurnEntry, left: Int) {
+  claim if succeeds {
+    plot.past.sum(day => day.turns) == (old plot).past.sum(day => day.turns) + entry.count
+  }
+
   day = season.position_of(entry.date) else fail Problem.no_weather
   if not season.water.days.has(entry.date) { fail Problem.not_water_day }
   if not season.is_past(entry.date) { fail Problem.not_past }
@@ -105,6 +139,9 @@ fn add_turns(edit plot: Plot, season: Season, entry: TurnEntry, left: Int) {
 }
 
 fn add_reading(edit plot: Plot, season: Season, entry: ReadingEntry, plan_from: time.Date) {
+  claim plot.past.sum(day => day.turns) == (old plot).past.sum(day => day.turns)
+  claim if ends_by(old plot, season, plan_from) { ends_by(plot, season, plan_from) }
+
   day = season.position_of(entry.date) else fail Problem.no_weather
   if entry.date > plan_from { fail Problem.after_plan_from }
   if entry.moisture_pct.size != plot.layers.size { fail Problem.wrong_layers }

@@ -85,11 +85,16 @@ fn why_left(season: Season) -> Str {
   }
 }
 
-fn turns_used(season: Season, taken: Int, planned: Int) -> Text {
-  claim result.starts_with(
-    if season.has_record() { "{taken} taken and {planned} planned of " } else { "{planned} of " }
-  )
+fn turns_used(plots: [Plot], season: Season, calendar: [Turns]) -> Text {
+  claim if season.has_record() {
+    result.starts_with(
+      "{turns_taken(plots)} taken and {calendar.sum(turns => turns.sum())} planned"
+    )
+  } else {
+    result.starts_with("{calendar.sum(turns => turns.sum())} of ")
+  }
 
+  (taken, planned) = (turns_taken(plots), calendar.sum(turns => turns.sum()))
   ration = season.water.ration
   left = ration - taken - planned
   unspent = if left == 0 { "" } else { ", and {left} left because {why_left(season)}" }
@@ -102,14 +107,12 @@ fn turns_used(season: Season, taken: Int, planned: Int) -> Text {
 
 fn summary(plots: [Plot], season: Season, calendar: [Turns]) -> Text {
   claim result.contains("\nLoss    {one_place(grove_loss(plots, season, calendar))} of ")
-  claim result.contains(
-    "\nTurns   {turns_used(season, turns_taken(plots), calendar.sum(turns => turns.sum()))}\n"
-  )
+  claim result.contains("\nTurns   {turns_used(plots, season, calendar)}\n")
 
   full_yield = plots.sum(plot => plot.oil_litres.units)
   loss = grove_loss(plots, season, calendar)
   unwatered_loss = grove_loss(plots, season, List.filled(plots.size, schedule.no_turns(season)))
-  used = turns_used(season, turns_taken(plots), calendar.sum(turns => turns.sum()))
+  used = turns_used(plots, season, calendar)
   from = if season.plan_from is some(date) { "\nFrom    {date}" } else { "" }
   again = if season.has_record() { " again" } else { "" }
   """
