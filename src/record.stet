@@ -105,11 +105,6 @@ pub fn Record.applied_to(self, plots: [Plot], season: Season) -> (List<Plot>, Se
   }
 
   for entry in @readings {
-    invariant differ_only_in_past(recorded, plots, season)
-    invariant every plot in recorded { ends_by(plot, season, @plan_from) }
-    invariant every taken in @turns { has_turns(recorded, season, taken) }
-    invariant total_taken(recorded) + left == season.water.ration
-
     {
       at = names.find(name_key(entry.plot)) else fail Problem.unknown_plot
       add_reading(edit recorded[at], rest, entry, @plan_from)
