@@ -57,6 +57,8 @@ None.
   that isn't on a water day before `plan_from`, a count that isn't a whole number of at least 1, more
   turns than the ration, a reading after `plan_from`, a reading with the wrong number of layers or a
   moisture that the grove would refuse, or two entries in one list for the same plot and date.
+- A record is also refused if its turns would put over 9 × 10^15 mm of water on one plot, which the
+  ledger couldn't add up.
 - With a record, if turns are left and no water day is on or after `plan_from`, the reason given is
   "no water day remains".
 - In the report, a row with an Arabic or other right-to-left name has two invisible left-to-right

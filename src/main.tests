@@ -739,3 +739,18 @@ test "a record of following the calendar so far leaves the past as it was" (seed
     }
   })
 }
+
+const example_grove: [u8] = embed "../example/grove.json"
+const example_weather: [u8] = embed "../example/weather.csv"
+const example_record: [u8] = embed "../example/record.json"
+
+test "README.md's example of a record runs" with scenarios {
+  with_tool(() => {
+    write_file("grove.json", example_grove)
+    write_file("weather.csv", example_weather)
+    write_file("record.json", example_record)
+    outcome = run_command("grove.json weather.csv --so-far record.json")
+    expect outcome.exit_code == 0
+    expect outcome.stdout.contains("\nTurns   6 taken and 12 planned of 18\n")
+  })
+}

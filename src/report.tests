@@ -1,6 +1,6 @@
 import unicode
 import ./fixtures { dry_season, small_plot, turns_on }
-import ./model { NamePiece, name_of, random_grove }
+import ./model { NamePiece, name_of, random_grove, with_any_record }
 import ./printed { cells_of }
 
 expect [0, 1, 49, 50, 149, 150, 12_960].map(n => one_place(n))
@@ -51,11 +51,11 @@ test "a plot's name can't break the table or control the terminal" {
 }
 
 fn number(cell: Str) -> F64 {
-  cell.trim_prefix("<").to_float() else panic("not a number: {cell}")
+  cell.replace("<", "").to_float() else panic("not a number: {cell}")
 }
 
 test "each printed ledger balances within its rounding" (seed: u64) {
-  (plots, season) = random_grove(seed)
+  (plots, season) = with_any_record(random_grove(seed), seed)
   shown = ledgers(plots, season, schedule.plan(plots, season))
   rows = shown.lines()
   expect rows.size == 2 + plots.size
@@ -65,7 +65,8 @@ test "each printed ledger balances within its rounding" (seed: u64) {
 
     // Rounding moves a cell by up to 0.05 mm, and "<0.1" is read here as 0.1.
     allowed = 0.05 * F64(mm.size + row.count("<"))
-    expect (mm[0] + mm[1] + mm[2] - mm[3] - mm[4] - mm[5] - mm[6]).abs() <= allowed
+    expect mm.size == if season.has_record() { 8 } else { 7 }
+    expect (mm[..mm.size - 4].sum() - mm[mm.size - 4..].sum()).abs() <= allowed
   }
 }
 
