@@ -1,5 +1,5 @@
 import ./fixtures { dry_season, dry_weather, season_of, small_grove, small_plot, turns_on }
-import ./model { random_grove, slow_loss, with_any_record }
+import ./model { random_grove, slow_days, slow_loss, with_any_record }
 
 test "each stage takes its part of what the earlier ones left" {
   // Flowering has water. Then 20% of 1,000 litres is lost, and then half of the other 800.
@@ -39,7 +39,18 @@ test "matches the formulas in floating point, to a litre in a thousand" (
 
   // Water is rounded to 0.001 mm, which is a larger part of the demand of trees that ask for
   // little.
-  allowed = if plot.crop_coefficient >= 0.65 { 0.001 } else { 0.002 / F64(plot.crop_coefficient) }
+  var allowed = if plot.crop_coefficient >= 0.65 {
+    0.001
+  } else {
+    0.002 / F64(plot.crop_coefficient)
+  }
+
+  for stage in Stage.all {
+    days = slow_days(plot, season, turns).filter(day => season.crop.period(stage).has(day.date))
+    demand = days.sum(day => day.demand)
+    if demand > 0.0 { allowed += days[days.size - 1].magnified_rounding / demand }
+  }
+
   expect (F64(loss(plot, season, turns)) / 1e6 - slow_loss(plot, season, turns)).abs() < allowed
 }
 

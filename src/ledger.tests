@@ -71,6 +71,14 @@ test "a reading that agrees with the model, or has no figure, changes nothing" {
 type Date = Int where 1 <= it <= 18
 
 test "each day's amounts match the formulas in floating point" (seed: u64, dates: List<Date>) {
+  expect_amounts_match(seed, dates)
+}
+
+test "they match after readings that nearly empty a layer and then fill it" {
+  expect_amounts_match(each<u64>(2001, 12_693_274_743_229_111_966), [])
+}
+
+fn expect_amounts_match(seed: u64, dates: [Date]) {
   (plots, season) = with_any_record(random_grove(seed), seed)
   turns = turns_on(dates.map(date => Int(date)))[..season.days.size]
 
@@ -89,7 +97,7 @@ test "each day's amounts match the formulas in floating point" (seed: u64, dates
         (entry.end, slow[day].end),
         (entry.demand, slow[day].demand),
       ] {
-        expect (F64(micrometres) / 1000.0 - mm).abs() < allowed_mm
+        expect (F64(micrometres) / 1000.0 - mm).abs() < allowed_mm + slow[day].magnified_rounding
       }
     }
   }

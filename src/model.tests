@@ -339,7 +339,8 @@ pub fn slow_plan(plots: [Plot], season: Season) -> List<List<Size>> {
 // A bucket of soil for `slow_days`, in mm.
 type Bucket { layer: Size, mm: F64 = 0.0, bottom: Int, water: F64, full: F64, wilting: F64 }
 
-fn slow_correct(edit buckets: List<Bucket>, layer: Size, moisture_pct: F64) {
+// Returns what the reading multiplies the layer's water by, or 0 if it had none.
+fn slow_correct(edit buckets: List<Bucket>, layer: Size, moisture_pct: F64) -> F64 {
   own = buckets.filter(one => one.layer == layer)
   (held, mm) = (own.sum(one => one.water), own.sum(one => one.mm))
   for edit bucket in buckets {
@@ -347,6 +348,8 @@ fn slow_correct(edit buckets: List<Bucket>, layer: Size, moisture_pct: F64) {
     share = if held > 0.0 { bucket.water / held } else { bucket.mm / mm }
     bucket.water = share * mm * moisture_pct / 100.0
   }
+
+  if held > 0.0 { mm * moisture_pct / 100.0 / held } else { 0.0 }
 }
 
 // Takes water from the buckets above `depth_mm`, and returns how much.
@@ -378,6 +381,10 @@ pub data SlowDay {
   drainage: F64,
   end: F64,
   demand: F64,
+
+  // The real model keeps each depth's water to 0.001 mm, and a reading that multiplies a nearly
+  // empty layer multiplies that rounding too. This is what it may have come to by this day.
+  magnified_rounding: F64,
 }
 
 // Steps a plot through the season by the textbook's formulas, in floating point.
@@ -401,12 +408,18 @@ pub fn slow_days(plot: Plot, season: Season, turns: [Size]) -> List<SlowDay> {
   }
 
   turn_mm = F64(season.water.turn_m3) / F64(plot.hectares) / 10.0
-  var days = List<SlowDay>()
+  var days = List<SlowDay>(), magnified_rounding = 0.0
+
+  // Sharing a layer's water among three depths can misplace 0.002 mm.
+  var misplaced = plot.layers.map(_ => 0.002)
   for at, day in season.days {
     start = buckets.sum(bucket => bucket.water)
     past = plot.past.get(at) else PastDay {}
     for layer, figure in past.reading else [] {
-      if figure is some(moisture) { slow_correct(edit buckets, layer, F64(moisture)) }
+      moisture = figure else continue
+      factor = slow_correct(edit buckets, layer, F64(moisture))
+      magnified_rounding += misplaced[layer] * max(factor - 1.0, 0.0)
+      misplaced[layer] = misplaced[layer] * factor + 0.002
     }
 
     correction = buckets.sum(bucket => bucket.water) - start
@@ -433,6 +446,7 @@ pub fn slow_days(plot: Plot, season: Season, turns: [Size]) -> List<SlowDay> {
       drainage: inflow,
       end,
       demand,
+      magnified_rounding,
     })
   }
 
