@@ -1,7 +1,11 @@
 # Notes
 
 ## Open questions
-None.
+- **Should a plot get its `min_turns` even where they save no oil?** The ticket gives the next turn
+  to a short plot "while any plot is short", but SPEC.md and rule 3 say that a turn that saves
+  nothing is left unspent, and the ticket doesn't lift that. So rule 3 is kept. A short plot that no
+  allowed turn would help is passed over, the other plots get the water, and the summary says that
+  it is short. A plot with `oil_litres` of 0, such as young trees, never gets a turn.
 
 ## Rules that must always hold
 1. I am never told to use more turns than my ration, or than a day allows, singly or in a batch. The
@@ -9,20 +13,24 @@ None.
 2. Every turn is whole, goes to one plot and falls on a water day.
 3. No planned turn is wasted, in a batch or out of one: given my record, if I skip any turn on the
    calendar, I lose oil.
-4. Each single turn goes where it saves the most oil, given my record. Water isn't left over while
-   one more turn would save oil, or a batch would save a litre.
+4. Plots that are short of their minimum are served first. Each single turn goes where it saves the
+   most oil among them, given my record, or among all the plots if no allowed turn would save a
+   short one any. Water isn't left over while one more turn would save oil, or a batch would save a
+   litre.
 5. Each plot's water adds up, for every day and the season: what it started with, plus corrections,
    rain and turns, is what evaporated, was drunk, drained or is still there.
 6. The loss that I am shown is that of my record and the calendar I am shown, and is never more than
    the plot's whole crop.
 7. The past isn't rewritten: every turn that I took stays, even if it saved nothing or went over its
    day's limit, and nothing is planned before `plan_from`.
+8. The summary names every plot that ends with fewer turns than its minimum, taken and planned
+   together, and no other.
 
 ## Other rules
 - A turn saves yield if the calendar would lose oil without it, even when it only works alongside
   others. For a single turn, less than a millilitre is no saving.
-- Batches are weighed only when some ration is left and no single allowed turn would save oil. After
-  each batch, turns go one at a time again.
+- Batches are weighed only when some ration is left and no single allowed turn would save oil on any
+  plot. A minimum has no say in which is chosen. After each batch, turns go one at a time again.
 - A batch is two or more turns for one plot. It starts on a water day that has room, takes the room
   left there, and goes on through the following water days in the same way until it has its size.
   With no daily limit it is all on one day. It is never larger than what is left of the ration.
@@ -30,7 +38,7 @@ None.
   these, the one that saves the most per turn is spent.
 - A tie goes to the plot that is listed first, and then to the earlier day or start.
 - The best turn each time is good enough. Turns aren't moved afterward, though one that proves
-  needless goes back to the ration.
+  needless goes back to the ration. It then no longer counts toward its plot's minimum.
 - The ration is the season's.
 - A plot may take several turns on one day.
 - A turn is one fixed volume, so it wets a small plot more deeply than a large one.
@@ -63,6 +71,8 @@ None.
   "no water day remains".
 - In the report, a row with an Arabic or other right-to-left name has two invisible left-to-right
   marks (U+200E), which keep its figures under their headers. `--daily` adds none.
+- A `Short` line shows a name as the tables do, with U+FFFD for a control character. It has no
+  direction marks, since the words around the name keep its figures in order.
 - `--daily` is plain UTF-8, with no byte-order mark.
 - The report rounds to one decimal place, and shows an amount that would round away as `<0.1`.
   A negative figure is rounded like a positive one and has a minus sign in front, as in `-<0.1`.
