@@ -58,7 +58,8 @@ pub data Plot {
   hectares: Hectares,
   oil_litres: Litres,  // the whole plot's yield if it is never thirsty
   root_depth_cm: Centimetres,
-  layers: List<Layer>,  // from the top down
+  layers: List<Layer>,   // from the top down
+  min_turns: Count = 0,  // the fewest that it should get in the season, taken and planned
 
   // What the trees and the wet ground would each use, as multiples of the day's ET0.
   crop_coefficient: Coefficient = 0.65,

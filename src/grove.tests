@@ -59,6 +59,13 @@ test "a field that is left out has the default that README.md gives" {
   )
   expect grove.crop.depletion_fraction == 0.65
   expect grove.plots[0].crop_coefficient == 0.65 and grove.plots[0].evaporation_coefficient == 0.5
+  expect grove.plots[0].min_turns == 0
+}
+
+test "a minimum is any whole number from 0 up, even one beyond the ration" {
+  minimum = each(0, 3, Int.max_value())
+  grove = parse(small_grove.replace(`"hectares"`, "\"min_turns\": {minimum}, \"hectares\""))
+  expect grove.plots[0].min_turns == minimum
 }
 
 test "each number is accepted at its limit, and refused just past it" {

@@ -194,6 +194,19 @@ test "a mistake in a file names the file and the place" with scenarios {
   })
 }
 
+test "a minimum that isn't a whole number from 0 up is refused by name" with scenarios {
+  wrong = each("-1", "2.5", `"3"`, "null", "true", "[3]", "\{}", "9223372036854775808")
+  with_tool(() => {
+    write_file(
+      "bad.json",
+      small_grove.replace(`"hectares"`, "\"min_turns\": {wrong}, \"hectares\""),
+    )
+    outcome = run_command("bad.json weather.csv")
+    expect outcome.exit_code == 1 and outcome.stdout.is_empty()
+    expect outcome.stderr.contains("plots[0].min_turns")
+  })
+}
+
 test "a missing file or a wrong command line exits with 2" with scenarios {
   with_tool(() => {
     expect run_command("none.json weather.csv") == refused(2, "none.json: no such file or folder")
