@@ -80,6 +80,19 @@ pub fn Plot.taken_on(self, day: Int) -> Count { @past.get(day)?.turns else 0 }
 
 pub fn Plot.taken(self) -> Count { @past.sum(day => day.turns) }
 
+// `planned` has the plot's number of planned turns on each day. Most plots have no minimum, and the
+// planner asks before every turn, so theirs aren't added up.
+pub fn Plot.is_short(self, planned: [Size]) -> Bool {
+  claim result == is_below_minimum(self, planned)
+
+  @min_turns > 0 and @taken() + planned.sum() < @min_turns
+}
+
+// The same test for claims.
+pub spec fn is_below_minimum(plot: Plot, planned: [Size]) -> Bool {
+  plot.past.sum(day => day.turns) + planned.sum() < plot.min_turns
+}
+
 pub fn turns_taken(plots: [Plot]) -> Count {
   claim result == total_taken(plots)
 

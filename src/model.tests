@@ -142,9 +142,20 @@ pub fn random_dry_grove(seed: u64) -> (List<Plot>, Season) {
   (plots, season)
 }
 
-// Returns a grove of each kind in turn.
+// Gives most plots a minimum. Together they may be more than the ration.
+pub fn with_random_minimums(drawn: (List<Plot>, Season), seed: u64) -> (List<Plot>, Season) {
+  var rng = random.new(seed +% 1), plots = copy drawn.0
+  for edit plot in plots {
+    if rng.below(3) > 0 { plot.min_turns = 1 + rng.below(1 + drawn.1.water.ration / 2) }
+  }
+
+  (plots, drawn.1)
+}
+
+// Returns a grove of each kind in turn, without minimums and with them.
 pub fn any_grove(seed: u64) -> (List<Plot>, Season) {
-  if each(false, true) { random_dry_grove(seed) } else { random_grove(seed) }
+  drawn = if each(false, true) { random_dry_grove(seed) } else { random_grove(seed) }
+  if each(false, true) { with_random_minimums(drawn, seed) } else { drawn }
 }
 
 // Gives the plots readings up to a drawn `plan_from`, and some of the ration on the water days
@@ -309,27 +320,41 @@ fn with_best_batch(plots: [Plot], season: Season, calendar: [List<Size>]) -> Lis
   best
 }
 
-// Tries every turn on the whole grove each time, then every batch, and remembers nothing.
+// Returns the calendar with the turn that saves the most on one of these plots, if any saves oil.
+fn with_best_turn(
+  plots: [Plot],
+  season: Season,
+  calendar: [List<Size>],
+  among: [Int],
+) -> List<List<Size>>? {
+  var choices: List<List<List<Size>>> = [copy calendar]
+  for plot in among {
+    for at in 0..season.days.size {
+      if not has_room(season, calendar, at) { continue }
+      var choice = copy calendar
+      choice[plot][at] += 1
+      choices.push(choice)
+    }
+  }
+
+  best = choices.find_min_by(choice => grove_loss(plots, season, choice)) else panic("not empty")
+  if best > 0 { choices[best] } else { none }
+}
+
+// Tries every turn on the short plots each time, then on the whole grove, then every batch, and
+// remembers nothing.
 pub fn slow_plan(plots: [Plot], season: Season) -> List<List<Size>> {
   var calendar = plots.map(_ => season.days.map(_ => Size(0)))
   while has_ration_left(plots, season, calendar) {
-    var choices: List<List<List<Size>>> = [calendar]
-    for plot in 0..plots.size {
-      for at in 0..season.days.size {
-        if not has_room(season, calendar, at) { continue }
-        var choice = calendar
-        choice[plot][at] += 1
-        choices.push(choice)
-      }
-    }
+    everyone = List.filled_by(plots.size, at => Int(at))
+    short = everyone.filter(at => {
+      plots[at].past.sum(day => day.turns) + calendar[at].sum() < plots[at].min_turns
+    })
 
-    best = choices.find_min_by(choice => grove_loss(plots, season, choice)) else panic("not empty")
-    if best > 0 {
-      calendar = choices[best]
-    } else {
-      calendar = with_best_batch(plots, season, calendar) else break
-    }
-
+    calendar = with_best_turn(plots, season, calendar, short)
+      else with_best_turn(plots, season, calendar, everyone)
+      else with_best_batch(plots, season, calendar)
+      else break
     while without_a_needless_turn(plots, season, calendar) is some(fewer) { calendar = fewer }
   }
 

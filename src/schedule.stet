@@ -1,10 +1,10 @@
-// Spends the rest of the ration one turn at a time, each where it saves the most oil. When no
-// single turn saves any, it spends a batch of them. The turns already taken are in each plot's
-// past, where the planner can't change them.
+// Spends the rest of the ration one turn at a time, each where it saves the most oil, starting with
+// the plots that are short of their minimum. When no single turn saves any, it spends a batch of
+// them. The turns already taken are in each plot's past, where the planner can't change them.
 part schedule_terms
 
 import ./batch { loss_with, with_added }
-import ./grove { Count, Plot, turns_taken }
+import ./grove { Count, Plot, is_below_minimum, turns_taken }
 import ./harvest { loss }
 import ./offers { Offers }
 import ./season { Season }
@@ -14,6 +14,9 @@ pub type Turns = List<Size>
 
 // Both are positions, in the grove's plots and in the season's days.
 data Turn { plot: Size, day: Size }
+
+// The plots that compete for a turn.
+type Rivals = short_plots | all_plots
 
 pub fn no_turns(season: Season) -> Turns {
   claim result.size == season.days.size and every count in result { count == 0 }
@@ -130,17 +133,32 @@ fn Planner.has_room(self, day: Size) -> Bool {
   @spent_on[day] < limit
 }
 
-// Returns none if no turn saves anything. A tie goes to the earlier plot, and then the earlier day.
+// Returns none if no turn saves anything. A short plot that no turn would help holds nobody up.
 fn Planner.best_turn(self) -> Turn? {
-  claim @is_candidate(result) and @saves_at_most(@saving_of(result), @plots.size)
-  claim @beats_earlier(result)
+  claim if result is some(turn) {
+    @is_best(turn) and @wins_ties(turn)
+  } else {
+    no_turn_saves_more(0, @plots, @season, @calendar)
+  }
+
+  @best_among(:short_plots) else @best_among(:all_plots)
+}
+
+// Returns none if no turn saves the rivals anything. A tie goes to the earlier plot, and then the
+// earlier day.
+fn Planner.best_among(self, rivals: Rivals) -> Turn? {
+  claim @is_candidate(result, rivals) and @saves_at_most(@saving_of(result), rivals, @plots.size)
+  claim @beats_earlier(result, rivals)
 
   var best: Turn? = none, most = 0
   for plot, by_day in @savings {
-    invariant @is_candidate(best) and most == @saving_of(best) and @saves_at_most(most, plot)
+    invariant @is_candidate(best, rivals) and most == @saving_of(best)
+    invariant @saves_at_most(most, rivals, plot)
 
+    if rivals is :short_plots and not @plots[plot].is_short(@calendar[plot]) { continue }
     for day, saving in by_day {
-      invariant @is_candidate(best) and most == @saving_of(best) and @saves_at_most(most, plot)
+      invariant @is_candidate(best, rivals) and most == @saving_of(best)
+      invariant @saves_at_most(most, rivals, plot)
       invariant every earlier in 0..day {
         if @has_room(earlier) { by_day[earlier] <= most }
       }

@@ -2,7 +2,10 @@ import ./fixtures {
   dry_season, season_of, short_season, small_plot, thin_plot, turns_on, with_past,
 }
 import ./grove { PastDay }
-import ./model { any_grove, random_dry_grove, slow_plan, with_any_record, with_each_batch }
+import ./model {
+  any_grove, random_dry_grove, random_grove, slow_plan, with_any_record, with_each_batch,
+  with_random_minimums,
+}
 
 fn dry_season_with(ration: grove.Count, turns_per_day: grove.Count? = none) -> Season {
   var season = dry_season()
@@ -172,4 +175,84 @@ test "a batch is no larger than it need be after a reading has wetted the topsoi
 test "a batch is no larger than it need be after taken turns have wetted the topsoil" {
   plot = with_past(thin_plot("Bour", 1), 1, PastDay { turns: 3 })
   expect plan([plot], short_season(5, [1, 3]).planned_from(3)) == [[0, 0, 2, 0, 0, 0]]
+}
+
+fn poor_plot(min_turns: Count) -> Plot { Plot { ..small_plot(), oil_litres: 10, min_turns } }
+
+test "a short plot comes before a richer one, until it has its minimum" {
+  expect plan([small_plot(), poor_plot(1)], dry_season_with(1)) == [turns_on([]), turns_on([25])]
+  expect plan([small_plot(), poor_plot(1)], dry_season_with(2)) == [turns_on([25]), turns_on([25])]
+}
+
+test "among short plots the saving decides and then the order, and not how short they are" {
+  rich = Plot { ..small_plot(), min_turns: 1 }
+  expect plan([poor_plot(9), rich], dry_season_with(1)) == [turns_on([]), turns_on([25])]
+  expect plan([poor_plot(1), poor_plot(9)], dry_season_with(1)) == [turns_on([25]), turns_on([])]
+}
+
+test "a plot may get more than its minimum" {
+  rich = Plot { ..small_plot(), min_turns: 1 }
+  expect plan([rich, poor_plot(1)], dry_season_with(3)) == [turns_on([25, 25]), turns_on([25])]
+}
+
+test "taken turns count toward a minimum, even if they saved nothing" {
+  season = dry_season_with(5).planned_from(6)
+  met = with_past(poor_plot(each(3, 4)), 5, PastDay { turns: 4 })
+  expect plan([small_plot(), met], season) == [turns_on([25]), turns_on([])]
+  expect plan([small_plot(), Plot { ..met, min_turns: 5 }], season)
+    == [turns_on([]), turns_on([25])]
+}
+
+test "a short plot gets no turn that saves nothing, and the others get the water" {
+  barren = Plot { ..small_plot(), oil_litres: 0, min_turns: 2 }
+  expect plan([barren, small_plot()], dry_season_with(2)) == [turns_on([]), turns_on([25, 25])]
+
+  // Eight turns end all its thirst.
+  expect plan([poor_plot(Int.max_value()), small_plot()], dry_season_with(9))
+    == [turns_on([5, 5, 15, 15, 15, 15, 25, 25]), turns_on([25])]
+}
+
+test "a turn that goes back to the ration no longer counts toward a minimum" {
+  // The second and third turns make the first needless, and then the plot needs one for flowering.
+  var season = dry_season_with(3)
+  season.crop.flowering.sensitivity = 0.01
+  season.crop.pit_hardening.sensitivity = 0.5
+  season.water.turn_m3 = 1000
+  season.water.days = [0, 10, 15, 20].map(day => season.days[day].date)
+  var dry = poor_plot(3)
+  dry.layers[0].moisture_pct = 10
+  expect plan([small_plot(), dry], season) == [turns_on([]), turns_on([1, 11, 21])]
+}
+
+test "a minimum brings a batch no sooner, and doesn't choose it" {
+  short = Plot { ..thin_plot("Bour"), min_turns: 3 }
+  expect plan([short, thin_plot("Oued", 14)], short_season(3, [1]))
+    == [[0, 0, 0, 0, 0, 0], [3, 0, 0, 0, 0, 0]]
+  expect plan([thin_plot("Oued"), short], short_season(3, [1]))
+    == [[3, 0, 0, 0, 0, 0], [0, 0, 0, 0, 0, 0]]
+}
+
+test "no plot gets more than its minimum while a short one that a turn would help gets none" (
+  seed: u64,
+) {
+  (plots, drawn_season) = with_any_record(any_grove(seed), seed)
+  var season = drawn_season
+  season.water.turns_per_day = none
+  calendar = plan(plots, season)
+  for at, plot in plots {
+    if plot.taken() >= plot.min_turns or calendar[at].sum() > 0 { continue }
+    if savings_of(plot, season, calendar[at]).all(saving => saving <= 0) { continue }
+    for other, turns in calendar {
+      expect turns.sum() <= max(plots[other].min_turns - plots[other].taken(), 0)
+    }
+  }
+}
+
+test "the drawn minimums change a tenth of the calendars" {
+  changed = List.filled_by(400, seed => u64(seed)).count(seed => {
+    (plots, season) = random_grove(seed)
+    plan(with_random_minimums((plots, season), seed).0, season) != plan(plots, season)
+  })
+
+  expect changed >= 40
 }

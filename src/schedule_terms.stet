@@ -40,20 +40,43 @@ spec fn no_turn_saves_more(most: Int, plots: [Plot], season: Season, calendar: [
   }
 }
 
+spec fn Planner.is_short(self, plot: Int) -> Bool {
+  is_below_minimum(@plots[plot], @calendar[plot])
+}
+
+spec fn Planner.no_short_plot_saves_more(self, most: Int) -> Bool {
+  every at, plot in @plots {
+    every day in 0..@season.days.size {
+      if @is_short(at) and is_open(@season, @calendar, day) {
+        gain(plot, @season, @calendar[at], day) <= most
+      }
+    }
+  }
+}
+
+// Whether the turn saves oil, and is the best for any short plot. If its own plot isn't short, it
+// has to be the best of all, and no turn may help a short one.
 spec fn Planner.is_best(self, turn: Turn) -> Bool {
   if turn.plot >= @plots.size or turn.day >= @season.days.size { return false }
   saved = gain(@plots[turn.plot], @season, @calendar[turn.plot], turn.day)
   is_open(@season, @calendar, turn.day)
     and saved > 0
-    and no_turn_saves_more(saved, @plots, @season, @calendar)
+    and if @is_short(turn.plot) {
+      @no_short_plot_saves_more(saved)
+    } else {
+      @no_short_plot_saves_more(0) and no_turn_saves_more(saved, @plots, @season, @calendar)
+    }
 }
 
-// Whether each open turn on an earlier plot, or earlier on this plot, would save less.
+// Whether each open turn on an earlier plot, or earlier on this plot, would save less. A short plot
+// only has to beat the other short ones.
 spec fn Planner.wins_ties(self, turn: Turn) -> Bool {
   saved = gain(@plots[turn.plot], @season, @calendar[turn.plot], turn.day)
   every at in 0..=turn.plot {
     every day in 0..@season.days.size {
-      if is_open(@season, @calendar, day) and (at < turn.plot or day < turn.day) {
+      if is_open(@season, @calendar, day)
+          and (at < turn.plot or day < turn.day)
+          and (@is_short(at) or not @is_short(turn.plot)) {
         gain(@plots[at], @season, @calendar[at], day) < saved
       }
     }
@@ -75,10 +98,15 @@ spec fn Planner.can_take(self, plot: Size, added: [Size]) -> Bool {
 
 spec fn Planner.loss_of(self, plot: Size) -> Int { loss(@plots[plot], @season, @calendar[plot]) }
 
-// The rest describe the search of `savings`, in `best_turn`.
-spec fn Planner.is_candidate(self, choice: Turn?) -> Bool {
+// The rest describe the search of `savings`, in `best_among`.
+spec fn Planner.is_among(self, plot: Int, rivals: Rivals) -> Bool {
+  rivals is :all_plots or @is_short(plot)
+}
+
+spec fn Planner.is_candidate(self, choice: Turn?, rivals: Rivals) -> Bool {
   turn = choice else return true
   turn.plot < @plots.size
+    and @is_among(turn.plot, rivals)
     and turn.day < @season.days.size
     and @has_room(turn.day)
     and @saving_of(turn) > 0
@@ -88,18 +116,19 @@ spec fn Planner.saving_of(self, choice: Turn?) -> Int {
   if choice is some(turn) { @savings[turn.plot][turn.day] } else { 0 }
 }
 
-spec fn Planner.beats_earlier(self, choice: Turn?) -> Bool {
+spec fn Planner.beats_earlier(self, choice: Turn?, rivals: Rivals) -> Bool {
   turn = choice else return true
-  @saves_at_most(@saving_of(turn) - 1, turn.plot) and every day in 0..turn.day {
+  @saves_at_most(@saving_of(turn) - 1, rivals, turn.plot) and every day in 0..turn.day {
     if @has_room(day) { @savings[turn.plot][day] < @saving_of(turn) }
   }
 }
 
-// Whether no turn that has room, on the first `plot_count` plots, saves more than `most`.
-spec fn Planner.saves_at_most(self, most: Int, plot_count: Int) -> Bool {
+// Whether no turn that has room, on a rival among the first `plot_count` plots, saves more than
+// `most`.
+spec fn Planner.saves_at_most(self, most: Int, rivals: Rivals, plot_count: Int) -> Bool {
   every plot in 0..plot_count {
     every day, saving in @savings[plot] {
-      if @has_room(day) { saving <= most }
+      if @is_among(plot, rivals) and @has_room(day) { saving <= most }
     }
   }
 }
