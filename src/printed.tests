@@ -108,7 +108,7 @@ pub fn expect_losses_of_calendar(report: Str, plots: [Plot], season: Season) {
   }
 }
 
-// Rule 6, for the whole grove.
+// Rules 6 and 8, for the whole grove.
 pub fn expect_summary_of_calendar(report: Str, plots: [Plot], season: Season) {
   calendar = calendar_in(report, plots, season)
   var lines = report.lines()
@@ -134,6 +134,17 @@ pub fn expect_summary_of_calendar(report: Str, plots: [Plot], season: Season) {
 
   ["Saved", saved, ..] = lines[3].words().list() else panic("{lines[3]}")
   expect_amount(saved, plots.sum(plot => unwatered_loss(plot, season)) - loss)
+
+  var short_lines = List<Text>()
+  for at, plot in plots {
+    turns = taken_by(plot) + calendar[at].sum()
+    if turns < plot.min_turns {
+      short_lines.push("Short   {plot.name} gets {turns} of its {plot.min_turns}")
+    }
+  }
+
+  expect lines[4..].map(line => "{line}").first_items(short_lines.size + 2)
+    == short_lines + ["", "Watering calendar"]
 }
 
 // The terms of the balance, in the order of the printed headers. This doesn't call `amounts`, which

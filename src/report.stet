@@ -2,7 +2,7 @@
 part report_terms
 
 import unicode { Align }
-import ./grove { Plot, Stage, turns_taken }
+import ./grove { Plot, Stage, is_below_minimum, turns_taken }
 import ./harvest { full_stress }
 import ./ledger
 import ./schedule { Turns }
@@ -105,9 +105,40 @@ fn turns_used(plots: [Plot], season: Season, calendar: [Turns]) -> Text {
   }
 }
 
+fn short_row(plot: Plot, turns: [Size]) -> List<Text> {
+  claim result.size == 1
+  claim result[0] == "Short   {plot.name} gets {plot.taken() + turns.sum()} of its {plot.min_turns}"
+
+  ["Short   {plot.name} gets {plot.taken() + turns.sum()} of its {plot.min_turns}"]
+}
+
+// The lines go through a table of one column, so that a name can't break its line or control the
+// terminal.
+fn shortfalls(plots: [Plot], calendar: [Turns]) -> Text {
+  require calendar.size == plots.size
+
+  // Each plot that is short has a row, and there are no other rows.
+  claim last unicode.format_table returned shown and result == shown
+  claim before unicode.format_table(rows, _) {
+    rows.size == short_count(plots, calendar, plots.size) and every at, plot in plots {
+      if is_below_minimum(plot, calendar[at]) {
+        rows[short_count(plots, calendar, at)] == short_row(plot, calendar[at])
+      }
+    }
+  }
+
+  var rows = List<List<Text>>()
+  for at, plot in plots {
+    if plot.is_short(calendar[at]) { rows.push(short_row(plot, calendar[at])) }
+  }
+
+  unicode.format_table(rows, [])
+}
+
 fn summary(plots: [Plot], season: Season, calendar: [Turns]) -> Text {
   claim result.contains("\nLoss    {one_place(grove_loss(plots, season, calendar))} of ")
   claim result.contains("\nTurns   {turns_used(plots, season, calendar)}\n")
+  claim result.ends_with("\n{shortfalls(plots, calendar)}")
 
   full_yield = plots.sum(plot => plot.oil_litres.units)
   loss = grove_loss(plots, season, calendar)
@@ -120,7 +151,7 @@ fn summary(plots: [Plot], season: Season, calendar: [Turns]) -> Text {
     Turns   {used}
     Loss    {one_place(loss)} of {one_place(full_yield)} litres ({percent(loss, full_yield)})
     Saved   {one_place(unwatered_loss - loss)} litres, against not watering{again}
-
+    {shortfalls(plots, calendar)}
     """
 }
 

@@ -45,9 +45,22 @@ test "no water day remains only if there is a record, and none is on or after pl
 }
 
 test "a plot's name can't break the table or control the terminal" {
-  plot = Plot { ..small_plot(), name: "a\nb\u{1b}[2J" }
+  plot = Plot { ..small_plot(), name: "a\nb\u{1b}[2J", min_turns: each(0, 2) }
   shown = text([plot], dry_season(), [turns_on([25])])
   expect not shown.contains("a\nb") and not shown.contains("\u{1b}")
+}
+
+test "a short plot has one line, with its name as the tables show it" {
+  (name, seen) =
+    each(("عين 2", "عين 2"), ("a\nShort b", "a\u{fffd}Short b"), ("\u{2067}a", "\u{fffd}a"))
+  plot = Plot { ..small_plot(), name, min_turns: Int.max_value() }
+  expect shortfalls([plot], [turns_on([25])])
+    == "Short   {seen} gets 1 of its 9223372036854775807\n"
+}
+
+test "a plot that has its minimum, or more, isn't named" {
+  plot = Plot { ..small_plot(), min_turns: each(0, 1, 2) }
+  expect shortfalls([plot], [turns_on([5, 25])]) == ""
 }
 
 fn number(cell: Str) -> F64 {

@@ -50,3 +50,10 @@ spec fn is_rounded(shown: [u8], thousandths: Int) -> Bool {
 spec fn row_count(calendar: [Turns], day_count: Int) -> Int {
   range_list(0, day_count).sum(day => calendar.count(turns => (turns.get(day) else 0) > 0))
 }
+
+// The number of plots that are short of their minimum, among the first `plot_count`.
+spec fn short_count(plots: [Plot], calendar: [Turns], plot_count: Int) -> Int {
+  range_list(0, plot_count).count(at => {
+    at < plots.size and at < calendar.size and is_below_minimum(plots[at], calendar[at])
+  })
+}
