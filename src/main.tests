@@ -753,6 +753,241 @@ test "a record of following the calendar so far leaves the past as it was" (seed
   })
 }
 
+fn june_plot_with_minimum(name: Str, oil_litres: grove.Litres, min_turns: grove.Count) -> Plot {
+  Plot { ..june_plot(name, oil_litres), min_turns }
+}
+
+test "each short plot is served, and then the rest of the ration goes where it saves most"
+    with scenarios {
+  plots = [june_plot_with_minimum("Oued", 1000, 1), june_plot_with_minimum("Koudia", 200, 1)]
+  season = june_season(3, [1, 3, 5])
+  expected = """
+    Season  2027-06-01 to 2027-06-06
+    Turns   3 of 3 spent
+    Loss    304.0 of 1200.0 litres (25.3%)
+    Saved   608.0 litres, against not watering
+
+    Watering calendar
+    Date        Stage          Plot    Turns   mm  Litres lost if one is missed
+    2027-06-01  Flowering      Oued        1  4.0                         400.0
+    2027-06-01  Flowering      Koudia      1  4.0                          48.0
+    2027-06-05  Oil formation  Oued        1  4.0                         320.0
+
+    Stress in each stage, and expected loss of oil
+    Plot    Turns  Flowering  Pit hardening  Oil formation   Loss  Litres lost  Lost if unwatered
+    Oued        2       0.0%         100.0%           0.0%  20.0%        200.0              760.0
+    Koudia      1       0.0%         100.0%         100.0%  52.0%        104.0              152.0
+
+    Water ledger, in mm
+    Plot    Start  + Rain  + Turns  - Evaporation  - Uptake  - Drainage  = End
+    Oued     10.0     0.0      8.0            0.0       8.0         0.0   10.0
+    Koudia   10.0     0.0      4.0            0.0       4.0         0.0   10.0
+
+    """
+
+  with_tool(() => { expect output_for(plots, season) == expected })
+}
+
+test "minimums beyond the ration go to the short plot that saves the most" with scenarios {
+  plots = [
+    june_plot_with_minimum("Koudia", 200, 2),
+    june_plot_with_minimum("Oued", 1000, 0),
+    june_plot_with_minimum("Jnane", 300, 3),
+  ]
+  season = june_season(2, [1, 3, 5])
+  expected = """
+    Season  2027-06-01 to 2027-06-06
+    Turns   2 of 2 spent
+    Loss    972.0 of 1500.0 litres (64.8%)
+    Saved   168.0 litres, against not watering
+    Short   Koudia gets 0 of its 2
+    Short   Jnane gets 2 of its 3
+
+    Watering calendar
+    Date        Stage          Plot   Turns   mm  Litres lost if one is missed
+    2027-06-01  Flowering      Jnane      1  4.0                         120.0
+    2027-06-05  Oil formation  Jnane      1  4.0                          96.0
+
+    Stress in each stage, and expected loss of oil
+    Plot    Turns  Flowering  Pit hardening  Oil formation   Loss  Litres lost  Lost if unwatered
+    Koudia      0     100.0%         100.0%         100.0%  76.0%        152.0              152.0
+    Oued        0     100.0%         100.0%         100.0%  76.0%        760.0              760.0
+    Jnane       2       0.0%         100.0%           0.0%  20.0%         60.0              228.0
+
+    Water ledger, in mm
+    Plot    Start  + Rain  + Turns  - Evaporation  - Uptake  - Drainage  = End
+    Koudia   10.0     0.0      0.0            0.0       0.0         0.0   10.0
+    Oued     10.0     0.0      0.0            0.0       0.0         0.0   10.0
+    Jnane    10.0     0.0      8.0            0.0       8.0         0.0   10.0
+
+    """
+
+  with_tool(() => { expect output_for(plots, season) == expected })
+}
+
+test "a tie between short plots goes to the first" with scenarios {
+  plots = [
+    june_plot("Oued", 1000),
+    june_plot_with_minimum("Koudia", 200, 1),
+    june_plot_with_minimum("Jnane", 200, 1),
+  ]
+  season = june_season(1, [1, 3, 5])
+  expected = """
+    Season  2027-06-01 to 2027-06-06
+    Turns   1 of 1 spent
+    Loss    1016.0 of 1400.0 litres (72.6%)
+    Saved   48.0 litres, against not watering
+    Short   Jnane gets 0 of its 1
+
+    Watering calendar
+    Date        Stage      Plot    Turns   mm  Litres lost if one is missed
+    2027-06-01  Flowering  Koudia      1  4.0                          48.0
+
+    Stress in each stage, and expected loss of oil
+    Plot    Turns  Flowering  Pit hardening  Oil formation   Loss  Litres lost  Lost if unwatered
+    Oued        0     100.0%         100.0%         100.0%  76.0%        760.0              760.0
+    Koudia      1       0.0%         100.0%         100.0%  52.0%        104.0              152.0
+    Jnane       0     100.0%         100.0%         100.0%  76.0%        152.0              152.0
+
+    Water ledger, in mm
+    Plot    Start  + Rain  + Turns  - Evaporation  - Uptake  - Drainage  = End
+    Oued     10.0     0.0      0.0            0.0       0.0         0.0   10.0
+    Koudia   10.0     0.0      4.0            0.0       4.0         0.0   10.0
+    Jnane    10.0     0.0      0.0            0.0       0.0         0.0   10.0
+
+    """
+
+  with_tool(() => { expect output_for(plots, season) == expected })
+}
+
+test "a plot ends short when the water days are full" with scenarios {
+  plots = [june_plot("Oued", 1000), june_plot_with_minimum("Koudia", 200, 3)]
+  var season = june_season(5, [1, 5])
+  season.water.turns_per_day = 1
+  expected = """
+    Season  2027-06-01 to 2027-06-06
+    Turns   2 of 5 spent, and 3 left because no turn saves oil on a day that has room
+    Loss    800.0 of 1200.0 litres (66.7%)
+    Saved   112.0 litres, against not watering
+    Short   Koudia gets 2 of its 3
+
+    Watering calendar
+    Date        Stage          Plot    Turns   mm  Litres lost if one is missed
+    2027-06-01  Flowering      Koudia      1  4.0                          80.0
+    2027-06-05  Oil formation  Koudia      1  4.0                          64.0
+
+    Stress in each stage, and expected loss of oil
+    Plot    Turns  Flowering  Pit hardening  Oil formation   Loss  Litres lost  Lost if unwatered
+    Oued        0     100.0%         100.0%         100.0%  76.0%        760.0              760.0
+    Koudia      2       0.0%         100.0%           0.0%  20.0%         40.0              152.0
+
+    Water ledger, in mm
+    Plot    Start  + Rain  + Turns  - Evaporation  - Uptake  - Drainage  = End
+    Oued     10.0     0.0      0.0            0.0       0.0         0.0   10.0
+    Koudia   10.0     0.0      8.0            0.0       8.0         0.0   10.0
+
+    """
+
+  with_tool(() => { expect output_for(plots, season) == expected })
+}
+
+test "a taken turn counts toward the minimum" with scenarios {
+  plots = [june_plot("Oued", 1000), june_plot_with_minimum("Koudia", 200, 2)]
+  season = june_season(3, [1, 3, 5])
+  so_far = """
+    \{"plan_from": "2027-06-03",
+     "turns": [\{"plot": "Koudia", "date": "2027-06-01"}]}
+    """
+
+  expected = """
+    Season  2027-06-01 to 2027-06-06
+    From    2027-06-03
+    Turns   1 taken and 2 planned of 3
+    Loss    640.0 of 1200.0 litres (53.3%)
+    Saved   224.0 litres, against not watering again
+
+    Watering calendar
+    Date        Stage          Plot    Turns   mm  Litres lost if one is missed
+    2027-06-05  Oil formation  Oued        1  4.0                         160.0
+    2027-06-05  Oil formation  Koudia      1  4.0                          64.0
+
+    Stress in each stage, and expected loss of oil
+    Plot    Taken  Planned  Flowering  Pit hardening  Oil formation   Loss  Litres lost  Lost if not watered again
+    Oued        0        1     100.0%         100.0%           0.0%  60.0%        600.0                      760.0
+    Koudia      1        1       0.0%         100.0%           0.0%  20.0%         40.0                      104.0
+
+    Water ledger, in mm
+    Plot    Start  + Correction  + Rain  + Turns  - Evaporation  - Uptake  - Drainage  = End
+    Oued     10.0           0.0     0.0      4.0            0.0       4.0         0.0   10.0
+    Koudia   10.0           0.0     0.0      8.0            0.0       8.0         0.0   10.0
+
+    """
+
+  with_tool(() => {
+    expect run_with_record(plots, season, so_far) == CommandResult { stdout: expected }
+  })
+}
+
+test "a plot ends short when no water day remains" with scenarios {
+  plots = [june_plot_with_minimum("Oued", 1000, 1), june_plot_with_minimum("Koudia", 200, 2)]
+  season = june_season(4, [1, 3, 5])
+  so_far = """
+    \{"plan_from": "2027-06-06",
+     "turns": [\{"plot": "Koudia", "date": "2027-06-01"},
+               \{"plot": "Oued", "date": "2027-06-05"}]}
+    """
+
+  expected = """
+    Season  2027-06-01 to 2027-06-06
+    From    2027-06-06
+    Turns   2 taken and 0 planned of 4, and 2 left because no water day remains
+    Loss    704.0 of 1200.0 litres (58.7%)
+    Saved   0.0 litres, against not watering again
+    Short   Koudia gets 1 of its 2
+
+    Watering calendar
+    No turns.
+
+    Stress in each stage, and expected loss of oil
+    Plot    Taken  Planned  Flowering  Pit hardening  Oil formation   Loss  Litres lost  Lost if not watered again
+    Oued        1        0     100.0%         100.0%           0.0%  60.0%        600.0                      600.0
+    Koudia      1        0       0.0%         100.0%         100.0%  52.0%        104.0                      104.0
+
+    Water ledger, in mm
+    Plot    Start  + Correction  + Rain  + Turns  - Evaporation  - Uptake  - Drainage  = End
+    Oued     10.0           0.0     0.0      4.0            0.0       4.0         0.0   10.0
+    Koudia   10.0           0.0     0.0      4.0            0.0       4.0         0.0   10.0
+
+    """
+
+  with_tool(() => {
+    expect run_with_record(plots, season, so_far) == CommandResult { stdout: expected }
+  })
+}
+
+test "--daily follows the minimums, and has no line for a short plot" with scenarios {
+  plots = [june_plot("Oued", 1000), june_plot_with_minimum("Koudia", 200, 3)]
+  season = june_season(2, [1, 3, 5])
+  expected = """
+    plot,date,stage,turns,start_mm,rain_mm,irrigation_mm,evaporation_mm,uptake_mm,drainage_mm,end_mm,stress_pct
+    Oued,2027-06-01,flowering,0,10.000,0.000,0.000,0.000,0.000,0.000,10.000,100.0000
+    Oued,2027-06-02,flowering,0,10.000,0.000,0.000,0.000,0.000,0.000,10.000,100.0000
+    Oued,2027-06-03,pit_hardening,0,10.000,0.000,0.000,0.000,0.000,0.000,10.000,100.0000
+    Oued,2027-06-04,pit_hardening,0,10.000,0.000,0.000,0.000,0.000,0.000,10.000,100.0000
+    Oued,2027-06-05,oil_formation,0,10.000,0.000,0.000,0.000,0.000,0.000,10.000,100.0000
+    Oued,2027-06-06,oil_formation,0,10.000,0.000,0.000,0.000,0.000,0.000,10.000,100.0000
+    Koudia,2027-06-01,flowering,1,10.000,0.000,4.000,0.000,2.000,0.000,12.000,0.0000
+    Koudia,2027-06-02,flowering,0,12.000,0.000,0.000,0.000,2.000,0.000,10.000,0.0000
+    Koudia,2027-06-03,pit_hardening,0,10.000,0.000,0.000,0.000,0.000,0.000,10.000,100.0000
+    Koudia,2027-06-04,pit_hardening,0,10.000,0.000,0.000,0.000,0.000,0.000,10.000,100.0000
+    Koudia,2027-06-05,oil_formation,1,10.000,0.000,4.000,0.000,2.000,0.000,12.000,0.0000
+    Koudia,2027-06-06,oil_formation,0,12.000,0.000,0.000,0.000,2.000,0.000,10.000,0.0000
+
+    """
+
+  with_tool(() => { expect output_for(plots, season, "--daily") == expected })
+}
+
 const example_grove: [u8] = embed "../example/grove.json"
 const example_weather: [u8] = embed "../example/weather.csv"
 const example_record: [u8] = embed "../example/record.json"
