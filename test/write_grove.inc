@@ -1,6 +1,6 @@
 # Writes weather.csv, water_days and grove.json. The script that includes this sets plots, ration,
 # turns_per_day, turn_m3, first_water_day, top_pct (the top layer's moisture) and rain_mm (which
-# falls every 41st day).
+# falls every 41st day). It may set min_turns, which every plot then has.
 awk -v rain_mm="$rain_mm" 'BEGIN {
   split("31 28 31 30 31 30 31 31 30 31 30 31", length_of)
   print "date,rain_mm,et0_mm"
@@ -17,7 +17,7 @@ awk -F, -v first="$first_water_day" 'NR % 7 == 2 && $1 >= first { print $1 }' \
   weather.csv > water_days
 
 awk -v plots="$plots" -v ration="$ration" -v turns_per_day="$turns_per_day" \
-  -v turn_m3="$turn_m3" -v top_pct="$top_pct" '
+  -v turn_m3="$turn_m3" -v top_pct="$top_pct" -v min_turns="${min_turns:-}" '
   { days = days (NR > 1 ? "," : "") "\"" $1 "\"" }
   END {
     printf "{\"water\":{\"ration\":%d,\"turns_per_day\":%d,", ration, turns_per_day
@@ -28,6 +28,7 @@ awk -v plots="$plots" -v ration="$ration" -v turns_per_day="$turns_per_day" \
     printf period, "oil_formation", "08-15", "10-31", "0.45", "},\"plots\":["
     for (n = 1; n <= plots; n++) {
       printf "{\"name\":\"plot-%d\",\"hectares\":%.1f,", n, 0.5 + n % 17 / 10
+      if (min_turns != "") printf "\"min_turns\":%s,", min_turns
       printf "\"oil_litres\":%d,\"root_depth_cm\":%d,\"layers\":[", 500 + n * 37 % 1500, 60 + n % 90
       for (layer = 1; layer <= 4; layer++) {
         printf "{\"thickness_cm\":40,\"field_capacity_pct\":%d,", 22 + (n + layer) % 13
