@@ -185,6 +185,7 @@ fn Planner.spend(edit self, turn: Turn) {
     count <= (old @calendar)[turn.plot][day] + if day == turn.day { 1 } else { 0 }
   }
 
+  claim @calendar[turn.plot].sum() <= (old @calendar)[turn.plot].sum() + 1
   claim @loss_of(turn.plot) <= (old self).loss_of(turn.plot) - (old self).saving_of(turn)
 
   added = with_turn(no_turns(@season), turn.day)
@@ -215,6 +216,7 @@ fn Planner.give(edit self, plot: Size, added: [Size]) {
   }
 
   claim every day, count in @calendar[plot] { count <= (old @calendar)[plot][day] + added[day] }
+  claim @calendar[plot].sum() <= (old @calendar)[plot].sum() + added.sum()
   claim @loss_of(plot) <= loss_with(@plots[plot], @season, (old @calendar)[plot], added)
 
   @calendar[plot] = with_added(@calendar[plot], added)
@@ -285,6 +287,10 @@ pub fn plan(plots: [Plot], season: Season) -> List<Turns> {
     loss(plot, season, result[at]) <= loss(plot, season, no_turns(season))
   }
 
+  // A short plot isn't left dry while others get more than their minimum. A daily limit is left
+  // out, as a day may have been full when they got it.
+  claim if season.water.turns_per_day is none { passes_nobody_over(plots, season, result) }
+
   var planner = Planner.new(plots, season), batches = Offers.new()
 
   // Each plot's loss stays under its ceiling, and every turn or batch lowers one ceiling.
@@ -301,10 +307,16 @@ pub fn plan(plots: [Plot], season: Season) -> List<Turns> {
       planner.loss_of(at) <= loss(plot, season, no_turns(season))
     }
 
+    invariant if season.water.turns_per_day is none {
+      passes_nobody_over(plots, season, planner.calendar)
+    }
+
     decreases ceilings.sum()
 
+    spec before = planner
     if planner.best_turn() is some(turn) {
       planner.spend(turn)
+      proof step_passes_nobody_over(before, planner, turn.plot)
       prove planner.loss_of(turn.plot) >= 0
       spec ceilings[turn.plot] -= 1
       continue
@@ -318,6 +330,7 @@ pub fn plan(plots: [Plot], season: Season) -> List<Turns> {
     choice = batches.best(plots, season) else break
     proof offers.choice_fits(batches, choice, plots, season, planner.calendar, room, left)
     planner.spend_batch(choice.plot, choice.turns)
+    proof step_passes_nobody_over(before, planner, choice.plot)
     prove planner.loss_of(choice.plot) >= 0
     spec ceilings[choice.plot] -= 1
   }

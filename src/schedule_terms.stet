@@ -40,6 +40,46 @@ spec fn no_turn_saves_more(most: Int, plots: [Plot], season: Season, calendar: [
   }
 }
 
+// Whether the plot is short and has no planned turn, though one on this day would save it oil.
+spec fn is_waiting(plot: Plot, season: Season, turns: [Size], day: Size) -> Bool {
+  turns == no_turns(season) and is_below_minimum(plot, turns) and gain(plot, season, turns, day) > 0
+}
+
+// Whether no planned turn takes a plot beyond its minimum.
+spec fn has_no_extra_turns(plots: [Plot], calendar: [Turns]) -> Bool {
+  every at, plot in plots {
+    calendar[at].sum() == 0
+      or plot.past.sum(day => day.turns) + calendar[at].sum() <= plot.min_turns
+  }
+}
+
+spec fn passes_nobody_over(plots: [Plot], season: Season, calendar: [Turns]) -> Bool {
+  every at, plot in plots {
+    every day in 0..season.days.size {
+      if is_waiting(plot, season, calendar[at], day) { has_no_extra_turns(plots, calendar) }
+    }
+  }
+}
+
+// A plot that is still waiting after a step was waiting before it. So the step was a single turn
+// for a short plot, which can't take that plot beyond its minimum.
+proof fn step_passes_nobody_over(before: Planner, after: Planner, served: Size) {
+  require after.plots == before.plots and after.season == before.season
+  require served < before.plots.size
+  require every at, turns in after.calendar {
+    if at != served { turns == before.calendar[at] }
+  }
+
+  require after.calendar[served] != no_turns(before.season)
+  require before.no_short_plot_saves_more(0)
+    or (before.is_short(served)
+      and after.calendar[served].sum() <= before.calendar[served].sum() + 1)
+  claim if before.season.water.turns_per_day is none
+      and passes_nobody_over(before.plots, before.season, before.calendar) {
+    passes_nobody_over(after.plots, after.season, after.calendar)
+  }
+}
+
 spec fn Planner.is_short(self, plot: Int) -> Bool {
   is_below_minimum(@plots[plot], @calendar[plot])
 }
