@@ -153,6 +153,8 @@ fn Planner.best_among(self, rivals: Rivals) -> Turn? {
   var best: Turn? = none, most = 0
   for plot, by_day in @savings {
     invariant @is_candidate(best, rivals) and most == @saving_of(best)
+
+    // No rival so far beats `best`.
     invariant @saves_at_most(most, rivals, plot)
 
     if rivals is :short_plots and not @plots[plot].is_short(@calendar[plot]) { continue }
