@@ -732,6 +732,36 @@ test "a record that isn't JSON exits with 1, and one that can't be read with 2" 
   })
 }
 
+test "a second record is refused, and doesn't replace the first" with scenarios {
+  with_tool(() => {
+    write_file(
+      "turns.json",
+      """
+        \{"plan_from": "2027-05-10", "turns": [\{"plot": "Aïn", "date": "2027-05-05", "count": 2}]}
+        """,
+    )
+    write_file(
+      "readings.json",
+      """
+        \{"plan_from": "2027-05-10",
+         "readings": [\{"plot": "Aïn", "date": "2027-05-10", "moisture_pct": [14]}]}
+        """,
+    )
+
+    second = each("--so-far readings.json", "--so-far=readings.json", "--daily --so-far turns.json")
+    outcome = run_command("grove.json weather.csv --so-far turns.json {second}")
+    expect outcome.exit_code == 2 and outcome.stdout.is_empty()
+    expect outcome.stderr.contains("--so-far")
+  })
+}
+
+test "--daily may be given twice" with scenarios {
+  with_tool(() => {
+    expect run_command("grove.json weather.csv --daily --daily")
+      == run_command("grove.json weather.csv --daily")
+  })
+}
+
 test "a record of following the calendar so far leaves the past as it was" (seed: u64, day: u8)
     with scenarios {
   (plots, season) = any_grove(seed)
