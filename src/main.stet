@@ -74,7 +74,7 @@ fn run(options: Options) {
 }
 
 fn main() -> u8 {
-  options = cli.read<Options>("olive-turns") catch e { return cli.report(e) }
+  options = cli.read<Options>("olive-turns", reject_repeats: true) catch e { return cli.report(e) }
   run(options) catch e { return io.report(e.exit_code, "olive-turns: {e.message}") }
 
   0
