@@ -1032,3 +1032,13 @@ test "README.md's example of a record runs" with scenarios {
     expect outcome.stdout.contains("\nTurns   6 taken and 12 planned of 18\n")
   })
 }
+
+test "weather with semicolons is refused for its semicolons" with scenarios {
+  with_tool(() => {
+    write_file("french.csv", "date;rain_mm;et0_mm\n2027-05-01;0;4,5\n2027-05-02;0;4,5\n")
+    expect run_command("grove.json french.csv") == refused(
+      1,
+      "french.csv: it has semicolons, and needs commas between columns and points in decimals",
+    )
+  })
+}
