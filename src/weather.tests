@@ -1,7 +1,9 @@
-fn refusal(rows: Str) -> Text {
-  _ = parse("date,rain_mm,et0_mm\n{rows}") catch e { return "{e}" }
+fn refusal_of(text: Str) -> Text {
+  _ = parse(text) catch e { return "{e}" }
   "accepted"
 }
+
+fn refusal(rows: Str) -> Text { refusal_of("date,rain_mm,et0_mm\n{rows}") }
 
 test "reads a spreadsheet's export, to the nearest micrometre" {
   days =
@@ -43,6 +45,7 @@ table ExtraColumn | heading: Str {
   unnamed         | ""
   space           | " "
   near_miss       | "rain"
+  semicolons      | "note;date;rain_mm;et0_mm"
   two_lines       | "\"wind,\nm/s\""
 }
 
@@ -69,4 +72,33 @@ test "a column that is needed can't come twice" (extras: List<(ExtraColumn, u8)>
     kind: :duplicate_column,
     ..,
   }
+}
+
+// The ways in which spreadsheets differ, when they put semicolons between columns.
+data Export { has_mark: Bool, has_quotes: Bool, has_crlf: Bool, has_points: Bool, is_french: Bool }
+
+test "any export with semicolons is refused for them" (export: Export, extras: List<(Bool, u8)>) {
+  var columns: List<List<Text>> = [
+    ["date", "2027-05-02"],
+    [if export.is_french { "pluie" } else { "rain_mm" }, "0"],
+    ["et0_mm", if export.has_points { "4.5" } else { "4,5" }],
+  ]
+
+  for (has_comma, at) in extras {
+    heading = if has_comma { "vent (m/s, max)" } else { "vent" }
+    columns.insert(Int(at) % (columns.size + 1), ["{heading}", "1,5"])
+  }
+
+  quote = if export.has_quotes { "\"" } else { "" }
+  lines = List.filled_by(2, line => columns.map(cells => "{quote}{cells[line]}{quote}").join(";"))
+  mark = if export.has_mark { "\u{feff}" } else { "" }
+  expect refusal_of(mark + lines.join(if export.has_crlf { "\r\n" } else { "\n" }))
+    == "it has semicolons, and needs commas between columns and points in decimals"
+}
+
+test "a file with commas isn't blamed for a semicolon in a cell" {
+  expect refusal_of("date,rain_mm,et0_mm,a;b\n2027-05-02,0,5,c;d") == "accepted"
+  expect refusal_of("date,rain_mm,a;b\n2027-05-02,0,c;d").contains("et0_mm")
+  expect refusal_of("date,rain_mm,et0_mm,a;b\n2027-05-02,0,5").contains("number of cells")
+  expect refusal_of("date,rain_mm,et0_mm,\"a;b\n2027-05-02,0,5,c").contains("quote")
 }
