@@ -16,11 +16,15 @@ type Et0Mm = F64 where 0.0 <= it <= 50.0, "must be 0 to 50"
 data Row { date: time.Date, rain_mm: RainMm, et0_mm: Et0Mm }
 Row is csv.Csv
 
-pub type WeatherError = no_days | not_next_day(line: Int, date: time.Date, previous: time.Date)
+pub type WeatherError =
+  | semicolons
+  | no_days
+  | not_next_day(line: Int, date: time.Date, previous: time.Date)
 
 WeatherError is Shown {
   fn text(self) -> LogLine {
     match self {
+      :semicolons => "it has semicolons, and needs commas between columns and points in decimals"
       :no_days => "it lists no days"
       :not_next_day(line, date, previous) => "line {line}: {date} isn't the day after {previous}"
     }
@@ -32,6 +36,21 @@ fn to_water(mm: F64) -> Water {
 }
 
 fn column_name(heading: Str) -> Text { heading.trim().lower_ascii() }
+
+// Returns the first row, or nothing if it can't be read with this separator.
+fn headings(text: Str, separator: csv.Separator) -> List<Text> {
+  var header = csv.reader(text, separator)
+  _ = header.next() catch csv.ParseError(_) { return [] }
+  header.row
+}
+
+// A file with commas may have a semicolon in a heading, so this is false if commas find any column
+// that is needed.
+fn has_semicolons_between_columns(text: Str) -> Bool {
+  needed = csv.column_names<Row>()
+  headings(text, ';').size > 1
+    and not headings(text, ',').any(heading => needed.has(column_name(heading)))
+}
 
 // The CSV reader refuses any repeated heading, but a station may put a "flag" after each reading.
 // So a column that isn't needed gets a number if its heading has come before.
@@ -57,6 +76,8 @@ pub fn parse(text: Str) -> List<Weather> {
       time.days_between(result[at - 1].date, result[at].date) == 1
     }
   }
+
+  if has_semicolons_between_columns(text) { fail WeatherError.semicolons }
 
   readable = with_repeats_numbered(text)
   var reader = csv.named_reader(readable, ','), days = List<Weather>()
