@@ -1042,3 +1042,12 @@ test "weather with semicolons is refused for its semicolons" with scenarios {
     )
   })
 }
+
+test "a sensitivity of 1 in two stages is refused, and 0.99 is suggested" with scenarios {
+  with_tool(() => {
+    write_file("total.json", small_grove.replace("0.6", "1").replace("0.5", "1"))
+    outcome = run_command("total.json weather.csv")
+    expect outcome.exit_code == 1 and outcome.stdout.is_empty()
+    expect outcome.stderr.contains("sensitivity") and outcome.stderr.contains("0.99")
+  })
+}
