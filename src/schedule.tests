@@ -1,5 +1,6 @@
 import ./fixtures {
-  dry_season, season_of, short_season, small_plot, thin_plot, turns_on, with_past,
+  dry_season, dry_weather, season_of, short_season, small_grove, small_plot, thin_plot, turns_on,
+  with_past,
 }
 import ./grove { PastDay }
 import ./model {
@@ -80,6 +81,26 @@ test "no water is left over while some of it would save a litre" (seed: u64) {
       }
     }
   }
+}
+
+test "no grove that is accepted loses its whole crop, with water to spare in every stage" {
+  sensitivities = List.filled_by(3, _ => each("0", "0.5", "0.9", "0.99", "1"))
+  var grove_json = small_grove
+    .replace(`"ration": 2`, `"ration": 99`)
+    .replace(`"moisture_pct": 30`, `"moisture_pct": 10`)
+  for at, usual in ["0.6}", "0.2}", "0.5}"] {
+    grove_json = grove_json.replace(usual, "{sensitivities[at]} }")
+  }
+
+  olives = grove.parse(grove_json) catch _ {
+    expect sensitivities.count(sensitivity => sensitivity == "1") > 1
+    return
+  }
+
+  // Each water day fills the soil for ten days, so the trees could drink from the 5th on.
+  season = season_of(grove_json, dry_weather())
+  turns = plan(olives.plots, season)[0]
+  expect loss(olives.plots[0], season, turns) <= 400_000
 }
 
 const needless_grove: [u8] = embed "samples/needless_turn.json"
