@@ -34,7 +34,10 @@ pub data Crop {
   depletion_fraction: Fraction = 0.65,
 }
   where flowering.to < pit_hardening.from and pit_hardening.to < oil_formation.from,
-    "flowering, pit_hardening and oil_formation must follow each other without overlapping"
+    "flowering, pit_hardening and oil_formation must follow each other without overlapping",
+    // With two such stages dry, water in either alone saves nothing, so a plot might never get any.
+    [flowering, pit_hardening, oil_formation].count(period => period.sensitivity == 1) <= 1,
+    "only one stage may have a sensitivity of 1, so try 0.99 for the others"
 
 // Both dates are included.
 pub data Period {

@@ -14,6 +14,17 @@ fn date(day: Int) -> time.Date { time.Date.from_day_number(21_000 + day) }
 
 fn random_fraction(edit rng: random.Rng) -> Fraction { Fraction.units(rng.below(11) * 100) }
 
+// Returns one for each stage. A grove may have only one of 1, so any other is 0.99.
+fn random_sensitivities(edit rng: random.Rng) -> List<Fraction> {
+  var drawn = List<Fraction>()
+  for _ in 0..3 {
+    sensitivity = random_fraction(edit rng)
+    drawn.push(if sensitivity == 1 and drawn.has(1) { 0.99 } else { sensitivity })
+  }
+
+  drawn
+}
+
 // Returns a number below `limit`. Half of them are multiples of `step`, so that depths meet at the
 // same boundary and savings tie.
 fn often_round(edit rng: random.Rng, limit: Int, step: Int) -> Int {
@@ -95,10 +106,11 @@ pub fn random_grove(seed: u64) -> (List<Plot>, Season) {
     et0: rng.below(12_000),
   })
 
+  sensitivities = random_sensitivities(edit rng)
   crop = Crop {
-    flowering: Period { from: date(1), to: date(5), sensitivity: random_fraction(edit rng) },
-    pit_hardening: Period { from: date(7), to: date(11), sensitivity: random_fraction(edit rng) },
-    oil_formation: Period { from: date(12), to: date(16), sensitivity: random_fraction(edit rng) },
+    flowering: Period { from: date(1), to: date(5), sensitivity: sensitivities[0] },
+    pit_hardening: Period { from: date(7), to: date(11), sensitivity: sensitivities[1] },
+    oil_formation: Period { from: date(12), to: date(16), sensitivity: sensitivities[2] },
     depletion_fraction: random_fraction(edit rng),
   }
 
