@@ -1033,6 +1033,78 @@ test "README.md's example of a record runs" with scenarios {
   })
 }
 
+test "nothing drains after a reading of exactly field capacity" with scenarios {
+  with_tool(() => {
+    write_file("grove.json", example_grove)
+    write_file("weather.csv", example_weather)
+    write_file(
+      "record.json",
+      """
+        \{"plan_from": "2027-08-01",
+         "readings": [\{"plot": "Aïn Zitoun", "date": "2027-08-01", "moisture_pct": [30, 34]}]}
+        """,
+    )
+
+    output = run_command("grove.json weather.csv --so-far record.json --daily").stdout
+    row = output.lines().first_where(line => line.starts_with("Aïn Zitoun,2027-08-01,"))
+      else panic("the day has no row")
+    expect output.split(',').get(9) == "drainage_mm" and row.split(',').get(9) == "0.000"
+  })
+}
+
+test "a reading fills the depths that have room, and only its excess drains" with scenarios {
+  layer = soil.Layer {
+    thickness_cm: 20,
+    field_capacity_pct: 30,
+    wilting_point_pct: 10,
+    moisture_pct: 30,
+  }
+
+  names: List<Text> = ["Full", "Nearly", "Over", "Dry"]
+  plots =
+    names.map(name => Plot { ..thin_plot(name), hectares: 1, oil_litres: 1000, layers: [layer] })
+  var season = short_season(0, [1])
+  season.crop.oil_formation.sensitivity = 1
+  for edit day in season.days { day.et0 = 10_000 }
+  so_far = """
+    \{"plan_from": "2027-05-03",
+     "readings": [\{"plot": "Full", "date": "2027-05-03", "moisture_pct": [30]},
+                  \{"plot": "Nearly", "date": "2027-05-03", "moisture_pct": [28]},
+                  \{"plot": "Over", "date": "2027-05-03", "moisture_pct": [31]},
+                  \{"plot": "Dry", "date": "2027-05-03", "moisture_pct": [20]}]}
+    """
+
+  expected = """
+    Season  2027-05-01 to 2027-05-06
+    From    2027-05-03
+    Turns   0 taken and 0 planned of 0
+    Loss    1400.0 of 4000.0 litres (35.0%)
+    Saved   0.0 litres, against not watering again
+
+    Watering calendar
+    No turns.
+
+    Stress in each stage, and expected loss of oil
+    Plot    Taken  Planned  Flowering  Pit hardening  Oil formation    Loss  Litres lost  Lost if not watered again
+    Full        0        0       0.0%           0.0%           0.0%    0.0%          0.0                        0.0
+    Nearly      0        0       0.0%           0.0%          40.0%   40.0%        400.0                      400.0
+    Over        0        0       0.0%           0.0%           0.0%    0.0%          0.0                        0.0
+    Dry         0        0       0.0%          40.0%         100.0%  100.0%       1000.0                     1000.0
+
+    Water ledger, in mm
+    Plot    Start  + Correction  + Rain  + Turns  - Evaporation  - Uptake  - Drainage  = End
+    Full     60.0          10.0     0.0      0.0            0.0      30.0         0.0   40.0
+    Nearly   60.0           6.0     0.0      0.0            0.0      26.0         0.0   40.0
+    Over     60.0          12.0     0.0      0.0            0.0      30.0         2.0   40.0
+    Dry      60.0         -10.0     0.0      0.0            0.0      16.0         0.0   34.0
+
+    """
+
+  with_tool(() => {
+    expect run_with_record(plots, season, so_far) == CommandResult { stdout: expected }
+  })
+}
+
 test "weather with semicolons is refused for its semicolons" with scenarios {
   with_tool(() => {
     write_file("french.csv", "date;rain_mm;et0_mm\n2027-05-01;0;4,5\n2027-05-02;0;4,5\n")
