@@ -58,6 +58,10 @@ spec fn Slice.may_leave(self, sink: Sink, left: Int) -> Bool {
   left == @water or (@is_in_reach(sink) and @wilting <= left < @water)
 }
 
+spec fn Slice.can_hold(self, moisture: Percent) -> Bool {
+  @thickness_mm * moisture.units / 10 <= @capacity
+}
+
 pub type Soil { slices: List<Slice> }
 
 fn water_in(thickness_mm: Size, moisture: Percent) -> Water { thickness_mm * moisture.units / 10 }
@@ -111,6 +115,11 @@ pub fn Soil.correct(edit self, reading: Reading) {
 
 // The layer's slices keep their shares of its water, or share by thickness if it had none.
 fn set_moisture(edit layer: [Slice], moisture: Percent) {
+  // A reading at or below field capacity leaves no slice above it, so `soak` has nothing to move.
+  claim if (old layer).all(slice => slice.can_hold(moisture) and slice.water <= slice.capacity) {
+    every slice in layer { slice.water <= slice.capacity }
+  }
+
   held = layer.sum(slice => slice.water)
   thickness_mm = layer.sum(slice => Int(slice.thickness_mm))
   measured = water_in(thickness_mm, moisture)

@@ -124,3 +124,37 @@ test "a layer holds what was read, and each depth its share, to within rounding"
       <= 2 * before.stored()
   }
 }
+
+fn after_days(layers: [Layer], root_depth: Centimetres, days: [(u16, u16, u16)]) -> Soil {
+  var soil = Soil.new(layers, root_depth)
+  for (inflow, roots, air) in days {
+    _ = soil.soak(inflow)
+    _ = soil.drink(roots, 1)
+    _ = soil.evaporate(air)
+  }
+
+  soil
+}
+
+test "no reading at or below field capacity makes any water move" (
+  measured: List<(Layer, Percent)>,
+  root_depth: Centimetres,
+  days: List<(u16, u16, u16)>,
+) {
+  var soil = after_days(measured.map(((layer, _)) => layer), root_depth, days)
+  soil.correct(measured.map(((layer, moisture)) => min(moisture, layer.field_capacity_pct)))
+  as_read = copy soil
+  expect soil.soak(0) == 0 and soil == as_read
+}
+
+test "any reading leaves its layer with what was read, or else full" (
+  layer: Layer,
+  root_depth: Centimetres,
+  days: List<(u16, u16, u16)>,
+  moisture: Percent,
+) {
+  var soil = after_days([layer], root_depth, days)
+  soil.correct([moisture])
+  as_read = soil.stored()
+  expect soil.soak(0) == max(as_read - soil.capacity(), 0)
+}
