@@ -25,6 +25,7 @@
    day's limit, and nothing is planned before `plan_from`.
 8. The summary names every plot that ends with fewer turns than its minimum, taken and planned
    together, and no other.
+9. A reading at or below field capacity never makes water leave its layer by itself.
 
 ## Other rules
 - A turn saves yield if the calendar would lose oil without it, even when it only works alongside
@@ -57,10 +58,13 @@
   than are kept: 1 for centimetres, 2 for percentages, 4 for hectares and 3 for the rest.
 - A name in the record matches a plot if the grove would refuse the two as the same name.
 - A reading sets a layer's water to its thickness times the moisture, rounded down to 0.001 mm.
-  Depths within the layer keep their shares of it, or share by thickness if it had none. A reading
-  that differs from the model only by that rounding changes nothing.
-- A reading's correction belongs to its own day, whose start is still the day before's end. Water
-  that it puts above field capacity soaks down that day.
+  A reading that differs from the model only by that rounding changes nothing, and one at field
+  capacity gives just what the layer holds when full, which can be 0.002 mm less.
+- Depths within a layer keep their shares of a reading, but none goes above field capacity while
+  another has room. What it can't hold goes to the others, by their shares, or by thickness if they
+  had none.
+- A reading's correction belongs to its own day, whose start is still the day before's end. A
+  reading above field capacity fills the whole layer, and only the excess soaks down, that day.
 - A record is refused for an unknown field or plot, a date that the weather doesn't cover, a turn
   that isn't on a water day before `plan_from`, a count that isn't a whole number of at least 1, more
   turns than the ration, a reading after `plan_from`, a reading with the wrong number of layers or a

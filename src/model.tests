@@ -376,17 +376,26 @@ pub fn slow_plan(plots: [Plot], season: Season) -> List<List<Size>> {
 // A bucket of soil for `slow_days`, in mm.
 type Bucket { layer: Size, mm: F64 = 0.0, bottom: Int, water: F64, full: F64, wilting: F64 }
 
-// Returns what the reading multiplies the layer's water by, or 0 if it had none.
+// Fills each bucket whose share wouldn't fit, and shares the rest among the others. Returns what
+// the reading multiplies their water by, or 0 if they had none or the whole layer is full.
 fn slow_correct(edit buckets: List<Bucket>, layer: Size, moisture_pct: F64) -> F64 {
-  own = buckets.filter(one => one.layer == layer)
-  (held, mm) = (own.sum(one => one.water), own.sum(one => one.mm))
-  for edit bucket in buckets {
-    if bucket.layer != layer { continue }
-    share = if held > 0.0 { bucket.water / held } else { bucket.mm / mm }
-    bucket.water = share * mm * moisture_pct / 100.0
+  own = List.filled_by(buckets.size, at => at).filter(at => buckets[at].layer == layer)
+  var open = copy own, left = own.sum(at => buckets[at].mm) * moisture_pct / 100.0
+  while not open.is_empty() {
+    (held, mm) = (open.sum(at => buckets[at].water), open.sum(at => buckets[at].mm))
+    shares = buckets.map(one => left * if held > 0.0 { one.water / held } else { one.mm / mm })
+    overfull = open.first_where(at => shares[at] > buckets[at].full) else {
+      for at in open { buckets[at].water = shares[at] }
+      return if held > 0.0 { left / held } else { 0.0 }
+    }
+
+    buckets[overfull].water = buckets[overfull].full
+    left -= buckets[overfull].full
+    open.retain(at => at != overfull)
   }
 
-  if held > 0.0 { mm * moisture_pct / 100.0 / held } else { 0.0 }
+  buckets[own[0]].water += left
+  0.0
 }
 
 // Takes water from the buckets above `depth_mm`, and returns how much.

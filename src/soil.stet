@@ -58,6 +58,8 @@ spec fn Slice.may_leave(self, sink: Sink, left: Int) -> Bool {
   left == @water or (@is_in_reach(sink) and @wilting <= left < @water)
 }
 
+fn Slice.has_room(self) -> Bool { @water < @capacity }
+
 spec fn Slice.can_hold(self, moisture: Percent) -> Bool {
   @thickness_mm * moisture.units / 10 <= @capacity
 }
@@ -113,28 +115,58 @@ pub fn Soil.correct(edit self, reading: Reading) {
   }
 }
 
-// The layer's slices keep their shares of its water, or share by thickness if it had none.
+// Any water that the layer can't hold is left in its lowest slice.
 fn set_moisture(edit layer: [Slice], moisture: Percent) {
   // A reading at or below field capacity leaves no slice above it, so `soak` has nothing to move.
   claim if (old layer).all(slice => slice.can_hold(moisture) and slice.water <= slice.capacity) {
     every slice in layer { slice.water <= slice.capacity }
   }
 
-  held = layer.sum(slice => slice.water)
-  thickness_mm = layer.sum(slice => Int(slice.thickness_mm))
-  measured = water_in(thickness_mm, moisture)
+  // `Soil.new` rounds each slice down, so a layer at this very moisture may hold a little less than
+  // `whole`. That includes a layer at field capacity, where the difference mustn't drain.
+  whole = water_in(layer.sum(slice => Int(slice.thickness_mm)), moisture)
+  by_slice = layer.sum(slice => water_in(slice.thickness_mm, moisture))
+  capacity = layer.sum(slice => slice.capacity)
+  measured = if by_slice <= capacity { min(whole, capacity) } else { whole }
+  if by_slice <= layer.sum(slice => slice.water) <= measured { return }
 
-  // `Soil.new` rounds each slice down, so a layer at this very moisture may hold a little less.
-  if layer.sum(slice => water_in(slice.thickness_mm, moisture)) <= held <= measured { return }
+  refill(edit layer, min(measured, capacity))
+  if measured > capacity { layer[layer.size - 1].water += measured - capacity }
+}
 
-  // The rounding of each share falls to the slices below it.
-  var unshared = measured, weight_left = if held > 0 { held } else { thickness_mm }
-  for edit slice in layer {
-    weight = if held > 0 { slice.water } else { Int(slice.thickness_mm) }
-    if weight == 0 { continue }
-    slice.water = unshared * weight / weight_left
-    unshared -= slice.water
-    weight_left -= weight
+// Replaces the layer's water with an amount that it can hold. The slices keep their shares. What
+// one can't hold goes to those with room, by their shares, or by thickness if they had none.
+fn refill(edit layer: [Slice], amount: Water) {
+  claim every slice in layer { slice.water <= slice.capacity }
+
+  had = layer.map(slice => slice.water)
+  for edit slice in layer { slice.water = 0 }
+
+  // Each round shares what the full slices leave among the others. If some of it doesn't fit, one
+  // more slice is full, so there are no more rounds than slices.
+  for _ in 0..layer.size {
+    var unshared = amount, held = 0, thickness_mm = 0
+    for at, slice in layer {
+      if slice.has_room() {
+        held += had[at]
+        thickness_mm += slice.thickness_mm
+      } else {
+        unshared -= slice.water
+      }
+    }
+
+    // The rounding of each share falls to the slices below it.
+    var weight_left = if held > 0 { held } else { thickness_mm }
+    for at, edit slice in layer {
+      weight = if held > 0 { had[at] } else { Int(slice.thickness_mm) }
+      if weight == 0 or not slice.has_room() { continue }
+      share = unshared * weight / weight_left
+      slice.water = min(share, slice.capacity)
+      unshared -= share
+      weight_left -= weight
+    }
+
+    if layer.sum(slice => slice.water) == amount { break }
   }
 }
 

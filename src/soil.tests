@@ -70,7 +70,7 @@ test "no soil makes or loses water, or holds more than its capacity" (
 test "a reading sets the layers that it has a figure for, and leaves the others" {
   var soil = Soil.new([loam(20, 20), loam(10, 20), loam(20, 20)], 40)
   soil.correct([15, none, 35])
-  expect soil.waters() == [15_000, 15_000, 20_000, 35_000, 35_000]
+  expect soil.waters() == [15_000, 15_000, 20_000, 30_000, 40_000]
 }
 
 test "depths within a layer keep their shares of a reading" {
@@ -90,11 +90,24 @@ test "a layer that had no water shares a reading by thickness" {
   expect soil.waters() == [20_000, 100_000, 80_000]
 }
 
-test "a depth that had no water gets none of a reading, if the rest of its layer had some" {
+test "a depth that had no water gets none of a reading, until the rest of its layer is full" {
   var soil = Soil.new([loam(20, 0)], 20)
   expect soil.soak(5_000) == 0
+  soil.correct([15])
+  expect soil.waters() == [30_000, 0]
   soil.correct([20])
-  expect soil.waters() == [40_000, 0]
+  expect soil.waters() == [30_000, 10_000]
+}
+
+test "what a depth can't hold goes to the others by their shares, or else by thickness" {
+  var soil = Soil.new([loam(40, 0)], 20)
+  expect soil.soak(5_000) == 0
+  soil.correct([15])
+  expect soil.waters() == [30_000, 10_000, 20_000]
+
+  expect soil.evaporate(15_000) == 15_000
+  soil.correct([26.25])
+  expect soil.waters() == [30_000, 25_000, 50_000]
 }
 
 test "a reading of the first morning's moisture changes nothing, however the layers are cut" (
@@ -119,9 +132,13 @@ test "a layer holds what was read, and each depth its share, to within rounding"
   before = copy soil
   soil.correct([moisture])
   expect 0 <= layer.thickness_cm.units * moisture.units / 10 - soil.stored() <= 2
-  for at, water in before.waters() {
-    expect (soil.waters()[at] * before.stored() - water * soil.stored()).abs()
-      <= 2 * before.stored()
+
+  // The depths that aren't full keep their shares of the rest.
+  open = List.filled_by(soil.slices.size, at => at).filter(at => soil.slices[at].has_room())
+  (had, has) = (open.sum(at => before.waters()[at]), open.sum(at => soil.waters()[at]))
+  for at, slice in soil.slices {
+    over_share = slice.water * had - before.waters()[at] * has
+    if slice.has_room() { expect over_share.abs() <= 2 * had }
   }
 }
 
