@@ -995,6 +995,136 @@ test "a plot ends short when no water day remains" with scenarios {
   })
 }
 
+// A `thin_plot` at the wilting point, so that single turns help it. Each gives it 1 mm.
+fn wide_plot(name: Str, oil_litres: grove.Litres, min_turns: grove.Count = 0) -> Plot {
+  Plot { ..thin_plot(name, 14), hectares: 30, oil_litres, min_turns }
+}
+
+test "a batch comes before single turns that save less" with scenarios {
+  plots = [wide_plot("Jnane", 100), thin_plot("Bour")]
+  expected = """
+    Season  2027-05-01 to 2027-05-06
+    Turns   4 of 4 spent
+    Loss    6480.8 of 10100.0 litres (64.2%)
+    Saved   1680.0 litres, against not watering
+
+    Watering calendar
+    Date        Stage      Plot  Turns    mm  Litres lost if one is missed
+    2027-05-01  Flowering  Bour      4  12.0                         720.0
+
+    Stress in each stage, and expected loss of oil
+    Plot   Turns  Flowering  Pit hardening  Oil formation   Loss  Litres lost  Lost if unwatered
+    Jnane      0     100.0%         100.0%         100.0%  80.8%         80.8               80.8
+    Bour       4       0.0%          50.0%         100.0%  64.0%       6400.0             8080.0
+
+    Water ledger, in mm
+    Plot   Start  + Rain  + Turns  - Evaporation  - Uptake  - Drainage  = End
+    Jnane   14.0     0.0      0.0            0.0       0.0         0.0   14.0
+    Bour     8.0     0.0     12.0            0.0       6.0         0.0   14.0
+
+    """
+
+  with_tool(() => { expect output_for(plots, short_season(4, [1])) == expected })
+}
+
+test "a tie between a batch and a single turn goes to the first plot" with scenarios {
+  plots = [thin_plot("Bour"), wide_plot("Jnane", 12_500)]
+  expected = """
+    Season  2027-05-01 to 2027-05-06
+    Turns   7 of 7 spent
+    Loss    15620.0 of 22500.0 litres (69.4%)
+    Saved   2560.0 litres, against not watering
+
+    Watering calendar
+    Date        Stage      Plot   Turns   mm  Litres lost if one is missed
+    2027-05-01  Flowering  Bour       3  9.0                         960.0
+    2027-05-01  Flowering  Jnane      4  4.0                         400.0
+
+    Stress in each stage, and expected loss of oil
+    Plot   Turns  Flowering  Pit hardening  Oil formation   Loss  Litres lost  Lost if unwatered
+    Bour       3      25.0%         100.0%         100.0%  71.2%       7120.0             8080.0
+    Jnane      4       0.0%         100.0%         100.0%  68.0%       8500.0            10100.0
+
+    Water ledger, in mm
+    Plot   Start  + Rain  + Turns  - Evaporation  - Uptake  - Drainage  = End
+    Bour     8.0     0.0      9.0            0.0       3.0         0.0   14.0
+    Jnane   14.0     0.0      4.0            0.0       4.0         0.0   14.0
+
+    """
+
+  with_tool(() => { expect output_for(plots, short_season(7, [1])) == expected })
+}
+
+test "a short plot's batch comes before other plots' turns, and may pass its minimum"
+    with scenarios {
+  plots = [
+    wide_plot("Oued", 20_000),
+    Plot { ..thin_plot("Bour"), min_turns: 2 },
+    wide_plot("Jnane", 100, 1),
+  ]
+  expected = """
+    Season  2027-05-01 to 2027-05-06
+    Turns   4 of 4 spent
+    Loss    23357.6 of 30100.0 litres (77.6%)
+    Saved   963.2 litres, against not watering
+
+    Watering calendar
+    Date        Stage      Plot   Turns   mm  Litres lost if one is missed
+    2027-05-01  Flowering  Bour       3  9.0                         960.0
+    2027-05-01  Flowering  Jnane      1  1.0                           3.2
+
+    Stress in each stage, and expected loss of oil
+    Plot   Turns  Flowering  Pit hardening  Oil formation   Loss  Litres lost  Lost if unwatered
+    Oued       0     100.0%         100.0%         100.0%  80.8%      16160.0            16160.0
+    Bour       3      25.0%         100.0%         100.0%  71.2%       7120.0             8080.0
+    Jnane      1      75.0%         100.0%         100.0%  77.6%         77.6               80.8
+
+    Water ledger, in mm
+    Plot   Start  + Rain  + Turns  - Evaporation  - Uptake  - Drainage  = End
+    Oued    14.0     0.0      0.0            0.0       0.0         0.0   14.0
+    Bour     8.0     0.0      9.0            0.0       3.0         0.0   14.0
+    Jnane   14.0     0.0      1.0            0.0       1.0         0.0   14.0
+
+    """
+
+  with_tool(() => { expect output_for(plots, short_season(4, [1])) == expected })
+}
+
+test "a short plot's single turn comes before another's batch" with scenarios {
+  plots = [
+    wide_plot("Oued", 20_000),
+    Plot { ..thin_plot("Bour"), min_turns: 2 },
+    wide_plot("Jnane", 100, 1),
+  ]
+  expected = """
+    Season  2027-05-01 to 2027-05-06
+    Turns   3 of 3 spent
+    Loss    23037.6 of 30100.0 litres (76.5%)
+    Saved   1283.2 litres, against not watering
+    Short   Bour gets 0 of its 2
+
+    Watering calendar
+    Date        Stage      Plot   Turns   mm  Litres lost if one is missed
+    2027-05-01  Flowering  Oued       2  2.0                         640.0
+    2027-05-01  Flowering  Jnane      1  1.0                           3.2
+
+    Stress in each stage, and expected loss of oil
+    Plot   Turns  Flowering  Pit hardening  Oil formation   Loss  Litres lost  Lost if unwatered
+    Oued       2      50.0%         100.0%         100.0%  74.4%      14880.0            16160.0
+    Bour       0     100.0%         100.0%         100.0%  80.8%       8080.0             8080.0
+    Jnane      1      75.0%         100.0%         100.0%  77.6%         77.6               80.8
+
+    Water ledger, in mm
+    Plot   Start  + Rain  + Turns  - Evaporation  - Uptake  - Drainage  = End
+    Oued    14.0     0.0      2.0            0.0       2.0         0.0   14.0
+    Bour     8.0     0.0      0.0            0.0       0.0         0.0    8.0
+    Jnane   14.0     0.0      1.0            0.0       1.0         0.0   14.0
+
+    """
+
+  with_tool(() => { expect output_for(plots, short_season(3, [1])) == expected })
+}
+
 test "--daily follows the minimums, and has no line for a short plot" with scenarios {
   plots = [june_plot("Oued", 1000), june_plot_with_minimum("Koudia", 200, 3)]
   season = june_season(2, [1, 3, 5])

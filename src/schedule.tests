@@ -152,6 +152,31 @@ test "a large plot is watered, though one turn can't lift its topsoil to the wil
   expect 265_000 < loss(plot, season, no_turns(season)) - loss(plot, season, turns) < 275_000
 }
 
+// The example with no rain. Its first plot is so large and dry that one turn does nothing for it.
+fn dry_example() -> (List<Plot>, Season) {
+  var season = season_of(example_grove.utf8_lossy(), example_weather.utf8_lossy())
+  for edit day in season.days { day.rain = 0 }
+  var plots: List<Plot> = grove.parse(example_grove.utf8_lossy()).plots
+  plots[0].hectares = 10
+  plots[0].oil_litres = 12_500
+  plots[0].layers[0].moisture_pct = 8
+  (plots, season)
+}
+
+test "a dry plot gets its minimum, though other plots could use the turns singly" {
+  (plots, season) = dry_example()
+  expect plan([Plot { ..plots[0], min_turns: 6 }, plots[1], plots[2]], season)[0].sum() == 6
+}
+
+test "a dry plot's batch comes before single turns that save millilitres" {
+  (plots, season) = dry_example()
+  turns = plan([plots[0], Plot { ..plots[2], oil_litres: 1 }], season)[0]
+  expect turns.sum() == 18
+  expect 268_000
+    < loss(plots[0], season, no_turns(season)) - loss(plots[0], season, turns)
+    < 270_000
+}
+
 test "a tenth of the drawn dry groves are watered though no single turn saves oil" {
   watered = List.filled_by(400, seed => random_dry_grove(u64(seed))).filter(((plots, season)) => {
     Planner.new(plots, season).best_turn() is none
