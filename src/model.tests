@@ -154,6 +154,20 @@ pub fn random_dry_grove(seed: u64) -> (List<Plot>, Season) {
   (plots, season)
 }
 
+// Returns a dry grove with a moist plot somewhere in its list, so that batches and single turns
+// compete. That plot may be much the poorest.
+pub fn random_mixed_grove(seed: u64) -> (List<Plot>, Season) {
+  var rng = random.new(seed +% 2)
+  (dry_plots, dry_season) = random_dry_grove(seed)
+  var moist = random_plot(edit rng, "Jnane"), plots = dry_plots, season = dry_season
+  for edit day in season.days { day.rain /= 20 }
+  season.water.ration += 5
+  for edit layer in moist.layers { layer.moisture_pct = layer.wilting_point_pct }
+  moist.oil_litres = grove.Litres.units(moist.oil_litres.units >> rng.below(6))
+  plots.insert(rng.below(plots.size + 1), moist)
+  (plots, season)
+}
+
 // Gives most plots a minimum. Together they may be more than the ration.
 pub fn with_random_minimums(drawn: (List<Plot>, Season), seed: u64) -> (List<Plot>, Season) {
   var rng = random.new(seed +% 1), plots = copy drawn.0
@@ -166,7 +180,12 @@ pub fn with_random_minimums(drawn: (List<Plot>, Season), seed: u64) -> (List<Plo
 
 // Returns a grove of each kind in turn, without minimums and with them.
 pub fn any_grove(seed: u64) -> (List<Plot>, Season) {
-  drawn = if each(false, true) { random_dry_grove(seed) } else { random_grove(seed) }
+  drawn = match each(0..3) {
+    0 => random_grove(seed)
+    1 => random_dry_grove(seed)
+    else => random_mixed_grove(seed)
+  }
+
   if each(false, true) { with_random_minimums(drawn, seed) } else { drawn }
 }
 
@@ -311,62 +330,65 @@ pub fn with_each_batch(
   choices
 }
 
-// Returns the calendar with the batch that saves the most per turn, out of each plot's smallest
-// from each day that saves a litre.
-fn with_best_batch(plots: [Plot], season: Season, calendar: [List<Size>]) -> List<List<Size>>? {
+// Some more turns for one plot: the calendar with them, how many they are and what they save.
+data Step { calendar: List<List<Size>>, size: Int, saving: Int }
+
+// Returns each allowed turn that saves the plot oil, by day.
+fn single_turns(plots: [Plot], season: Season, calendar: [List<Size>], plot: Size) -> List<Step> {
   before = grove_loss(plots, season, calendar)
-  var best: List<List<Size>>? = none, best_saving = 0, best_size = 1
-  for plot in 0..plots.size {
-    for start in 0..season.days.size {
-      choices = with_each_batch(plots, season, calendar, plot, start)
-      choice =
-        choices.first_where(one => before - grove_loss(plots, season, one) >= 1000) else continue
-      saving = before - grove_loss(plots, season, choice)
-      size = choice[plot].sum() - calendar[plot].sum()
-      if saving * best_size > best_saving * size {
-        (best, best_saving, best_size) = (choice, saving, size)
-      }
-    }
+  var steps = List<Step>()
+  for day in 0..season.days.size {
+    if not has_room(season, calendar, day) { continue }
+    var choice = copy calendar
+    choice[plot][day] += 1
+    saving = before - grove_loss(plots, season, choice)
+    if saving > 0 { steps.push(Step { calendar: choice, size: 1, saving }) }
   }
 
-  best
+  steps
 }
 
-// Returns the calendar with the turn that saves the most on one of these plots, if any saves oil.
-fn with_best_turn(
-  plots: [Plot],
-  season: Season,
-  calendar: [List<Size>],
-  among: [Int],
-) -> List<List<Size>>? {
-  var choices: List<List<List<Size>>> = [copy calendar]
-  for plot in among {
-    for at in 0..season.days.size {
-      if not has_room(season, calendar, at) { continue }
-      var choice = copy calendar
-      choice[plot][at] += 1
-      choices.push(choice)
-    }
+// Returns the plot's smallest batch from each day that saves a litre, unless one turn would help
+// it.
+fn batches(plots: [Plot], season: Season, calendar: [List<Size>], plot: Size) -> List<Step> {
+  if not single_turns(plots, season, calendar, plot).is_empty() { return [] }
+  before = grove_loss(plots, season, calendar)
+  var steps = List<Step>()
+  for start in 0..season.days.size {
+    choices = with_each_batch(plots, season, calendar, plot, start)
+    choice =
+      choices.first_where(one => before - grove_loss(plots, season, one) >= 1000) else continue
+    size = choice[plot].sum() - calendar[plot].sum()
+    steps.push(Step { calendar: choice, size, saving: before - grove_loss(plots, season, choice) })
   }
 
-  best = choices.find_min_by(choice => grove_loss(plots, season, choice)) else panic("not empty")
-  if best > 0 { choices[best] } else { none }
+  steps
 }
 
-// Tries every turn on the short plots each time, then on the whole grove, then every batch, and
-// remembers nothing.
+// Returns the first of the steps that save the most per turn.
+fn best_of(steps: [Step]) -> Step? {
+  steps.first_where(
+    step => steps.all(other => step.saving * other.size >= other.saving * step.size)
+  )
+}
+
+// Tries every turn on the short plots each time, then every batch on them, and then both on the
+// whole grove. It remembers nothing.
 pub fn slow_plan(plots: [Plot], season: Season) -> List<List<Size>> {
   var calendar = plots.map(_ => season.days.map(_ => Size(0)))
   while has_ration_left(plots, season, calendar) {
-    everyone = List.filled_by(plots.size, at => Int(at))
+    everyone = List.filled_by(plots.size, at => Size(at))
     short = everyone.filter(at => {
       plots[at].past.sum(day => day.turns) + calendar[at].sum() < plots[at].min_turns
     })
 
-    calendar = with_best_turn(plots, season, calendar, short)
-      else with_best_turn(plots, season, calendar, everyone)
-      else with_best_batch(plots, season, calendar)
+    step = best_of(short.flat_map(at => single_turns(plots, season, calendar, at)))
+      else best_of(short.flat_map(at => batches(plots, season, calendar, at)))
+      else best_of(everyone.flat_map(at => {
+        single_turns(plots, season, calendar, at) + batches(plots, season, calendar, at)
+      }))
       else break
+    calendar = step.calendar
     while without_a_needless_turn(plots, season, calendar) is some(fewer) { calendar = fewer }
   }
 

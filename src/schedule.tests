@@ -4,8 +4,8 @@ import ./fixtures {
 }
 import ./grove { PastDay }
 import ./model {
-  any_grove, random_dry_grove, random_grove, slow_plan, with_any_record, with_each_batch,
-  with_random_minimums,
+  any_grove, random_dry_grove, random_grove, random_mixed_grove, slow_plan, with_any_record,
+  with_each_batch, with_random_minimums,
 }
 
 fn dry_season_with(ration: grove.Count, turns_per_day: grove.Count? = none) -> Season {
@@ -52,6 +52,12 @@ test "with no ration, no room, no water days or no plots, nothing is spent" {
 
 test "matches a planner that tries everything each time" (seed: u64) {
   (plots, season) = with_any_record(any_grove(seed), seed)
+  expect plan(plots, season) == slow_plan(plots, season)
+}
+
+test "matches it where batches and single turns compete" (seed: u64) {
+  drawn = random_mixed_grove(seed)
+  (plots, season) = if each(false, true) { with_random_minimums(drawn, seed) } else { drawn }
   expect plan(plots, season) == slow_plan(plots, season)
 }
 
@@ -291,6 +297,18 @@ test "no plot gets more than its minimum while a short one that a turn would hel
     for other, turns in calendar {
       expect turns.sum() <= max(plots[other].min_turns - plots[other].taken(), 0)
     }
+  }
+}
+
+test "a plot with the only minimum gets water, if it would with no other plots" (seed: u64) {
+  (plots, season) = with_any_record(random_mixed_grove(seed), seed)
+  for at, plot in plots {
+    var with_minimum = copy plots
+    with_minimum[at].min_turns = plot.taken() + 1
+
+    var alone = copy season
+    alone.water.ration -= turns_taken(plots) - plot.taken()
+    if plan([plot], alone)[0].sum() > 0 { expect plan(with_minimum, season)[at].sum() > 0 }
   }
 }
 
