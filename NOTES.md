@@ -1,22 +1,19 @@
 # Notes
 
 ## Open questions
-- **Should a plot get its `min_turns` even where they save no oil?** The ticket gives the next turn
-  to a short plot "while any plot is short", but SPEC.md and rule 3 say that a turn that saves
-  nothing is left unspent, and the ticket doesn't lift that. So rule 3 is kept. A short plot that no
-  allowed turn would help is passed over, the other plots get the water, and the summary says that
-  it is short. A plot with `oil_litres` of 0, such as young trees, never gets a turn.
+None.
 
 ## Rules that must always hold
 1. I am never told to use more turns than my ration, or than a day allows, singly or in a batch. The
    turns that I have taken count against the ration.
 2. Every turn is whole, goes to one plot and falls on a water day.
 3. No planned turn is wasted, in a batch or out of one: given my record, if I skip any turn on the
-   calendar, I lose oil.
-4. Plots that are short of their minimum are served first. Each single turn goes where it saves the
-   most oil among them, given my record, or among all the plots if no allowed turn would save a
-   short one any. Water isn't left over while one more turn would save oil, or a batch would save a
-   litre.
+   calendar, I lose oil. So a minimum never spends a turn that saves no oil.
+4. Plots that are short of their minimum are served first, singly or in a batch. Given my record,
+   each step spends the first of these that exists: the best single turn among the short plots; the
+   best batch among them, even if it takes the plot past its minimum; and among all the plots, the
+   single turn or batch that saves the most per turn. Water isn't left over while one more turn
+   would save oil, or a batch would save a litre.
 5. Each plot's water adds up, for every day and the season: what it started with, plus corrections,
    rain and turns, is what evaporated, was drunk, drained or is still there.
 6. The loss that I am shown is that of my record and the calendar I am shown, and is never more than
@@ -30,14 +27,14 @@
 ## Other rules
 - A turn saves yield if the calendar would lose oil without it, even when it only works alongside
   others. For a single turn, less than a millilitre is no saving.
-- Batches are weighed only when some ration is left and no single allowed turn would save oil on any
-  plot. A minimum has no say in which is chosen. After each batch, turns go one at a time again.
+- A plot is weighed for batches whenever no single allowed turn would save it any oil, and only then.
 - A batch is two or more turns for one plot. It starts on a water day that has room, takes the room
   left there, and goes on through the following water days in the same way until it has its size.
   With no daily limit it is all on one day. It is never larger than what is left of the ration.
 - For each plot and starting day, only the smallest batch that saves at least a litre counts. Of
-  these, the one that saves the most per turn is spent.
-- A tie goes to the plot that is listed first, and then to the earlier day or start.
+  these, the best is the one that saves the most per turn.
+- A tie goes to the plot that is listed first, and then to the earlier day or start. That
+  includes a tie between a single turn and a batch.
 - The best turn each time is good enough. Turns aren't moved afterward, though one that proves
   needless goes back to the ration. It then no longer counts toward its plot's minimum.
 - The ration is the season's.

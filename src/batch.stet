@@ -127,7 +127,7 @@ fn leap(from: Size, to: Size, is_far_short: fn(Size) -> Bool) -> Size {
 }
 
 // Looks for the smallest batch that saves a litre, on top of the plot's `turns`. The planner only
-// asks once no single turn saves anything, so the batch has at least two.
+// asks once no single turn saves that plot anything, so the batch has at least two.
 //
 // Rounding can make a batch save a little less than a smaller one, so halving the sizes could miss
 // the smallest. This leaps only over those that fall far short, and tries the rest in order.

@@ -348,7 +348,7 @@ test "a tie between batches goes to the first plot, and then to the earlier star
   })
 }
 
-test "single turns come before a batch" with scenarios {
+test "a single turn comes before a batch that saves less per turn" with scenarios {
   plots = [thin_plot("Bour"), Plot { ..thin_plot("Jnane", 14), hectares: 2, oil_litres: 1000 }]
   expected = """
     Season  2027-05-01 to 2027-05-06

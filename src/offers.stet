@@ -1,4 +1,4 @@
-// Chooses among all the plots' batches. Planning can stall hundreds of times, and little changes in
+// Chooses among the plots' batches. The planner may ask before every turn, and little changes in
 // between, so this keeps what it found last time wherever that still holds.
 part offers_terms
 
@@ -8,16 +8,16 @@ import ./harvest { loss }
 import ./schedule { Turns }
 import ./season { Season }
 
-// The batches that start on one day, with a finding for each plot.
-data Start { largest: List<Count>, findings: List<Finding> }
+// The batches that start on one day, with a finding for each plot that has been weighed.
+data Start { largest: List<Count>, findings: List<Finding?> }
 
 pub type Offers {
   calendar: List<Turns> = [],  // as it was when the batches were weighed
   starts: List<Start?> = [],   // for each day, or none if it has no room
 }
 
-// A batch to spend, as the plot's position and its turns on each day.
-pub data Choice { plot: Size, turns: Turns }
+// A batch to spend, with the plot's position and its turns on each day.
+pub data Choice { plot: Size, batch: Batch, turns: Turns }
 
 pub fn Offers.new() -> Offers { Offers {} }
 
@@ -26,7 +26,7 @@ fn Start.still_true(self, largest: [Count]) -> List<Finding?> {
   claim result.size == @findings.size
   claim every at, kept in result {
     if kept is some(:smallest(found)) {
-      @findings[at] == :smallest(found)
+      @findings[at] == kept
         and found.last_day < largest.size
         and found.on_last_day <= largest[found.last_day]
         and every day in 0..found.last_day { largest[day] == @largest[day] }
@@ -36,7 +36,8 @@ fn Start.still_true(self, largest: [Count]) -> List<Finding?> {
   var alike = 0
   while alike < largest.size and largest[alike] == @largest[alike] { alike += 1 }
   has_grown = any day in alike..largest.size { largest[day] > @largest[day] }
-  @findings.map(finding => {
+  @findings.map(known => {
+    finding = try known
     holds = match finding {
       :smallest(found) => found.last_day <= alike and found.on_last_day <= largest[found.last_day]
       :all_fall_short => alike == largest.size
@@ -47,8 +48,8 @@ fn Start.still_true(self, largest: [Count]) -> List<Finding?> {
   })
 }
 
-// `room` has the number of turns that each day can still take, and `left` is the rest of the
-// ration.
+// Weighs the plots that `is_rival` marks. `room` has the number of turns that each day can still
+// take, and `left` is the rest of the ration.
 pub fn Offers.updated(
   self,
   plots: [Plot],
@@ -56,6 +57,7 @@ pub fn Offers.updated(
   calendar: [Turns],
   room: [Count],
   left: Count,
+  is_rival: [Bool],
 ) -> Offers {
   proved require @is_true_of(plots, season)
   proved require calendar.size == plots.size and room.size == season.days.size
@@ -77,9 +79,9 @@ pub fn Offers.updated(
       List.filled<Finding?>(plots.size, none)
     }
 
-    findings = List.filled_by(plots.size, at => {
+    findings = List.filled_by<Finding?>(plots.size, at => {
       if is_unchanged[at] and known[at] is some(finding) { return finding }
-      batch.weigh(plots[at], season, calendar[at], largest)
+      if is_rival[at] { batch.weigh(plots[at], season, calendar[at], largest) } else { none }
     })
 
     starts.push(Start { largest, findings })
@@ -88,21 +90,28 @@ pub fn Offers.updated(
   Offers { calendar: copy calendar, starts }
 }
 
-// Returns the batch that saves the most per turn. A tie goes to the earlier plot, and then the
-// earlier start.
-pub fn Offers.best(self, plots: [Plot], season: Season) -> Choice? {
+// Returns the rivals' batch that saves the most per turn. A tie goes to the earlier plot, and then
+// the earlier start.
+pub fn Offers.best(self, plots: [Plot], season: Season, is_rival: [Bool]) -> Choice? {
   proved require @is_true_of(plots, season)
-  claim if result is some(choice) { @includes(choice, plots, season) }
+  claim if result is some(choice) { @includes(choice, plots, season) and is_rival[choice.plot] }
 
-  var best: Batch? = none, choice: Choice? = none
+  var best: Choice? = none
   for at, plot in plots {
+    if not is_rival[at] { continue }
     for entry in @starts {
       start = entry else continue
-      :smallest(found) = start.findings[at] else continue
-      if best is some(rival) and not found.saves_more_per_turn(rival) { continue }
-      (best, choice) = (found, Choice { plot: at, turns: found.turns(plot, season, start.largest) })
+      some(:smallest(found)) = start.findings[at] else continue
+      if best is some(rival) and not found.saves_more_per_turn(rival.batch) { continue }
+      best = Choice { plot: at, batch: found, turns: found.turns(plot, season, start.largest) }
     }
   }
 
-  choice
+  best
+}
+
+// Whether the batch comes before a single turn that would save this much on another plot.
+pub fn Choice.beats_turn(self, plot: Size, saving: Int) -> Bool {
+  singly = i128(saving) * @batch.size
+  @batch.saving > singly or (@batch.saving == singly and @plot < plot)
 }

@@ -6,7 +6,9 @@ spec fn Start.is_true_of(self, plots: [Plot], season: Season, calendar: [Turns])
     and calendar.size == plots.size
     and @largest.size == season.days.size
     and every at, finding in @findings {
-      if finding is :smallest(found) { found.is_true_of(plots[at], season, calendar[at], @largest) }
+      if finding is some(:smallest(found)) {
+        found.is_true_of(plots[at], season, calendar[at], @largest)
+      }
     }
 }
 

@@ -1,12 +1,13 @@
 // Spends the rest of the ration one turn at a time, each where it saves the most oil, starting with
-// the plots that are short of their minimum. When no single turn saves any, it spends a batch of
-// them. The turns already taken are in each plot's past, where the planner can't change them.
+// the plots that are short of their minimum. A plot that no single turn would help competes with a
+// batch of them. The turns already taken are in each plot's past, where the planner can't change
+// them.
 part schedule_terms
 
 import ./batch { loss_with, with_added }
 import ./grove { Count, Plot, is_below_minimum, turns_taken }
 import ./harvest { loss }
-import ./offers { Offers }
+import ./offers { Choice, Offers }
 import ./season { Season }
 
 // One plot's number of planned turns on each day of the season.
@@ -15,7 +16,7 @@ pub type Turns = List<Size>
 // Both are positions, in the grove's plots and in the season's days.
 data Turn { plot: Size, day: Size }
 
-// The plots that compete for a turn.
+// The plots that compete for a turn or a batch.
 type Rivals = short_plots | all_plots
 
 pub fn no_turns(season: Season) -> Turns {
@@ -196,8 +197,8 @@ fn Planner.spend(edit self, turn: Turn) {
 }
 
 fn Planner.spend_batch(edit self, plot: Size, added: [Size]) {
-  // No single turn would save anything, and the batch saves a litre.
-  proved require no_turn_saves_more(0, @plots, @season, @calendar) and @can_take(plot, added)
+  // No single turn would help this plot or a short one, and the batch saves a litre.
+  proved require @can_take(plot, added) and @no_turn_helps(plot) and @no_short_plot_saves_more(0)
   proved require loss_with(@plots[plot], @season, @calendar[plot], added) + 1000 <= @loss_of(plot)
   claim @plots == old @plots and @season == old @season
   claim every at, turns in @calendar {
@@ -254,6 +255,46 @@ fn Planner.room(self) -> List<Count> {
     if not can_plan_on(@season, day) { return 0 }
     if @season.water.turns_per_day is some(limit) { limit - @spent_on[day] } else { @left() }
   })
+}
+
+// Whether no single turn would save the plot anything, so that it is weighed for batches.
+fn Planner.is_stalled(self, plot: Size) -> Bool {
+  claim result == @no_turn_helps(plot)
+
+  every day, saving in @savings[plot] { saving <= 0 or not @has_room(day) }
+}
+
+// Returns the batch to spend, if one comes before `single`, which is the best turn.
+fn Planner.best_batch(self, single: Turn?, edit batches: Offers) -> Choice? {
+  proved require batches.is_true_of(@plots, @season)
+  claim batches.is_true_of(@plots, @season)
+  claim if result is some(choice) { @is_fit_batch(choice) }
+  claim if single is some(turn) and @is_short(turn.plot) { result is none }
+
+  if single is some(turn) and @plots[turn.plot].is_short(@calendar[turn.plot]) { return none }
+  if @batch_among(:short_plots, edit batches) is some(choice) { return choice }
+
+  choice = try @batch_among(:all_plots, edit batches)
+  turn = single else return choice
+  if choice.beats_turn(turn.plot, @savings[turn.plot][turn.day]) { choice } else { none }
+}
+
+// Returns the batch that saves the most per turn, among the rivals that no single turn would help.
+fn Planner.batch_among(self, rivals: Rivals, edit batches: Offers) -> Choice? {
+  proved require batches.is_true_of(@plots, @season)
+  claim batches.is_true_of(@plots, @season)
+  claim if result is some(choice) { @is_fit_batch(choice) }
+
+  is_rival = List.filled_by(@plots.size, at => {
+    (rivals is :all_plots or @plots[at].is_short(@calendar[at])) and @is_stalled(at)
+  })
+
+  if not is_rival.has(true) { return none }
+  (room, left) = (@room(), @left())
+  batches = batches.updated(@plots, @season, @calendar, room, left, is_rival)
+  choice = try batches.best(@plots, @season, is_rival)
+  proof offers.choice_fits(batches, choice, @plots, @season, @calendar, room, left)
+  choice
 }
 
 // Returns each plot's planned turns.
@@ -316,25 +357,21 @@ pub fn plan(plots: [Plot], season: Season) -> List<Turns> {
     decreases ceilings.sum()
 
     spec before = planner
-    if planner.best_turn() is some(turn) {
-      planner.spend(turn)
-      proof step_passes_nobody_over(before, planner, turn.plot)
-      prove planner.loss_of(turn.plot) >= 0
-      spec ceilings[turn.plot] -= 1
+    single = planner.best_turn()
+    if planner.best_batch(single, edit batches) is some(choice) {
+      planner.spend_batch(choice.plot, choice.turns)
+      proof step_passes_nobody_over(before, planner, choice.plot)
+      prove planner.loss_of(choice.plot) >= 0
+      spec ceilings[choice.plot] -= 1
       continue
     }
 
-    prove no_turn_saves_more(0, plots, season, planner.calendar)
-    (room, left) = (planner.room(), planner.left())
-    batches = batches.updated(plots, season, planner.calendar, room, left)
-
     // This is the only way to stop with turns left over.
-    choice = batches.best(plots, season) else break
-    proof offers.choice_fits(batches, choice, plots, season, planner.calendar, room, left)
-    planner.spend_batch(choice.plot, choice.turns)
-    proof step_passes_nobody_over(before, planner, choice.plot)
-    prove planner.loss_of(choice.plot) >= 0
-    spec ceilings[choice.plot] -= 1
+    turn = single else break
+    planner.spend(turn)
+    proof step_passes_nobody_over(before, planner, turn.plot)
+    prove planner.loss_of(turn.plot) >= 0
+    spec ceilings[turn.plot] -= 1
   }
 
   planner.calendar

@@ -276,12 +276,10 @@ test "a turn that goes back to the ration no longer counts toward a minimum" {
   expect plan([small_plot(), dry], season) == [turns_on([]), turns_on([1, 11, 21])]
 }
 
-test "a minimum brings a batch no sooner, and doesn't choose it" {
+test "a short plot's batch comes before other plots' turns and batches" {
   short = Plot { ..thin_plot("Bour"), min_turns: 3 }
-  expect plan([short, thin_plot("Oued", 14)], short_season(3, [1]))
+  expect plan([thin_plot("Oued", each(14, 8)), short], short_season(3, [1]))
     == [[0, 0, 0, 0, 0, 0], [3, 0, 0, 0, 0, 0]]
-  expect plan([thin_plot("Oued"), short], short_season(3, [1]))
-    == [[3, 0, 0, 0, 0, 0], [0, 0, 0, 0, 0, 0]]
 }
 
 test "no plot gets more than its minimum while a short one that a turn would help gets none" (

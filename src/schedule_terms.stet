@@ -94,6 +94,12 @@ spec fn Planner.no_short_plot_saves_more(self, most: Int) -> Bool {
   }
 }
 
+spec fn Planner.no_turn_helps(self, plot: Size) -> Bool {
+  every day in 0..@season.days.size {
+    if is_open(@season, @calendar, day) { gain(@plots[plot], @season, @calendar[plot], day) <= 0 }
+  }
+}
+
 // Whether the turn saves oil, and is the best for any short plot. If its own plot isn't short, it
 // has to be the best of all, and no turn may help a short one.
 spec fn Planner.is_best(self, turn: Turn) -> Bool {
@@ -134,6 +140,14 @@ spec fn Planner.can_take(self, plot: Size, added: [Size]) -> Bool {
     and added.size == @season.days.size
     and @spent + added.sum() <= @season.water.ration
     and every day, count in added { @has_room_for(day, count) }
+}
+
+// Whether the batch is allowed and saves a litre, on a plot that no single turn would help.
+spec fn Planner.is_fit_batch(self, choice: Choice) -> Bool {
+  @can_take(choice.plot, choice.turns)
+    and @no_turn_helps(choice.plot)
+    and loss_with(@plots[choice.plot], @season, @calendar[choice.plot], choice.turns) + 1000
+      <= @loss_of(choice.plot)
 }
 
 spec fn Planner.loss_of(self, plot: Size) -> Int { loss(@plots[plot], @season, @calendar[plot]) }
