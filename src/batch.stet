@@ -5,7 +5,7 @@
 part batch_terms
 
 import ./grove { Count, Plot, Stage }
-import ./harvest { loss }
+import ./harvest { full_stress, loss, stress_in }
 import ./ledger { turn_depth }
 import ./season { Season }
 import ./soil { Soil }
@@ -98,14 +98,61 @@ pub fn loss_with(plot: Plot, season: Season, turns: [Size], added: [Size]) -> In
   loss(plot, season, with_added(turns, added))
 }
 
+// Returns the oil that the plot would lose to this stage alone, if it got no water in it.
+fn at_stake(stage: Stage, plot: Plot, season: Season) -> Int {
+  plot.oil_litres.units * season.crop.period(stage).sensitivity.units / 1000
+}
+
+// Returns the most oil that the trees could save by drinking this much more in the stage.
+fn worth_in(stage: Stage, plot: Plot, season: Season, water: Water) -> Int {
+  demand = season.days.sum(day => {
+    if day.stage == stage { day.et0 * plot.crop_coefficient.units / 1000 } else { 0 }
+  })
+
+  if demand == 0 { return 0 }
+  Int((i128(at_stake(stage, plot, season)) * min(water, demand) + demand - 1) / demand)
+}
+
 // Returns the oil that `rounding` is worth in all the stages together.
 fn rounding_in_oil(plot: Plot, season: Season) -> Int {
-  Stage.all.sum(stage => {
-    et0 = season.days.sum(day => if day.stage == stage { day.et0 } else { 0 })
-    demand = et0 * plot.crop_coefficient.units / 1000
-    at_stake = plot.oil_litres.units * season.crop.period(stage).sensitivity.units / 1000
-    if demand == 0 { 0 } else { (at_stake * rounding).ceil_div(demand) }
-  })
+  Stage.all.sum(stage => worth_in(stage, plot, season, rounding))
+}
+
+// Returns the most that any one turn of a batch could save, if those before it leave the plot no
+// more than `oil_left`. At best the trees drink all of it, in the stage where it counts most.
+fn most_from_one_turn(plot: Plot, season: Season, turns: [Size], oil_left: Int) -> Int {
+  entries = ledger.daily(plot, season, turns)
+  oil = plot.oil_litres.units
+  var of_whole_crop = 0, of_oil_left = 0
+  for stage in Stage.all {
+    worth = worth_in(stage, plot, season, turn_depth(plot, season.water))
+    of_whole_crop = max(of_whole_crop, worth)
+
+    // The stages' parts are multiplied, so raising one raises what is left in proportion. Taking
+    // `worth` from the divisor allows for a turn that raises several.
+    kept = oil - at_stake(stage, plot, season) * stress_in(stage, season, entries) / full_stress
+    scaled = if kept > 2 * worth { Int(i128(oil_left) * worth / (kept - worth)) + 1 } else { oil }
+    of_oil_left = max(of_oil_left, scaled)
+  }
+
+  min(of_whole_crop, of_oil_left)
+}
+
+// Returns a limit on what the plot's smallest batches could save per turn, or 0 if it has none. The
+// limit holds whatever the room, so it can spare weighing the plot each time that changes.
+pub fn most_per_turn(plot: Plot, season: Season, turns: [Size]) -> Int {
+  current = loss(plot, season, turns)
+  if current < litre { return 0 }
+
+  // The oil is rounded too, by a few millilitres in each stage.
+  slack = rounding_in_oil(plot, season) + 10
+  one_turn =
+    most_from_one_turn(plot, season, turns, plot.oil_litres.units - current + litre + slack)
+  if one_turn == 0 { return 0 }
+
+  // A smallest batch saves a litre, and without its last turn it saves less.
+  fewest = too_few(plot, season, turns) + max((litre - slack) / one_turn, 1)
+  (litre + one_turn + slack).ceil_div(max(fewest, 2))
 }
 
 // Returns `from`, or a later count up to `to` that is far short, and within a few of the last such.
@@ -134,6 +181,9 @@ fn leap(from: Size, to: Size, is_far_short: fn(Size) -> Bool) -> Size {
 pub fn weigh(plot: Plot, season: Season, turns: [Size], largest: [Count]) -> Finding {
   claim if result is :smallest(found) { found.is_true_of(plot, season, turns, largest) }
 
+  skipped = too_few(plot, season, turns)
+  if largest.sum() <= skipped { return :hopeless }
+
   current = loss(plot, season, turns)
   most = most_in_a_day(plot, season)
   far_short = litre - rounding_in_oil(plot, season)
@@ -147,7 +197,6 @@ pub fn weigh(plot: Plot, season: Season, turns: [Size], largest: [Count]) -> Fin
     if current - loss_with(plot, season, turns, filling) < litre { return :hopeless }
   }
 
-  skipped = too_few(plot, season, turns)
   var placed = 0
   for day, room in largest {
     poured = min(room, most)

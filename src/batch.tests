@@ -30,6 +30,11 @@ test "turns that could only drain count toward a batch's size, but aren't put on
     and found.turns(plot, season, largest) == [0, 0, 0, 6, 1, 0]
 }
 
+test "turns that can't lift the topsoil past the wilting point are hopeless, however rich the plot" {
+  season = short_season(2, [1])
+  expect weigh(thin_plot("Bour"), season, no_turns(season), [2, 0, 0, 0, 0, 0]) is :hopeless
+}
+
 test "turns too shallow to measure save nothing" {
   var season = short_season(Int.max_value(), [1])
   season.water.turn_m3 = 0.001
@@ -68,6 +73,28 @@ test "finds the batch that trying every size would, however shallow the turns" (
 
   found = if weigh(plot, season, turns, largest) is :smallest(batch) { batch } else { none }
   expect found == slow_smallest(plot, season, turns, largest)
+}
+
+test "no smallest batch saves more per turn than its plot's limit" (seed: u64) {
+  (plots, drawn) = with_any_record(random_dry_grove(seed), seed)
+  var rng = random.new(seed), season = copy drawn, plot = copy plots[0], turns = no_turns(drawn)
+  season.water.turn_m3 = grove.CubicMetres.units(100 << rng.below(12))
+  plot.oil_litres = grove.Litres.units((plot.oil_litres.units << 10) >> rng.below(18))
+  past = season.days.count(day => season.is_past(day.date))
+  turns[past + rng.below(turns.size - past)] = rng.below(3)
+  limit = most_per_turn(plot, season, turns)
+  room: List<Count> = season.days.map(_ => rng.below(1 << rng.below(7)))
+  for start in past..room.size {
+    found = slow_smallest(plot, season, turns, largest_from(start, room, 100)) else continue
+    if found.size > 1 { expect found.saving <= limit * found.size }
+  }
+}
+
+test "a plot with less than a litre to save, or turns too shallow to measure, has a limit of 0" {
+  var season = short_season(9, [1])
+  expect most_per_turn(Plot { ..thin_plot("Bour"), oil_litres: 1 }, season, no_turns(season)) == 0
+  season.water.turn_m3 = 0.001
+  expect most_per_turn(thin_plot("Bour"), season, no_turns(season)) == 0
 }
 
 const rounded_grove: [u8] = embed "samples/rounded_batch.json"

@@ -91,10 +91,12 @@ type Planner {
   spent: Int,  // taken and planned
   spent_on: List<Int>,
 
-  // Plots don't share soil, so a turn changes only its own plot's savings.
+  // Plots don't share soil, so a turn changes only its own plot's savings and limit.
   savings: List<List<Int>>,
+  batch_limits: List<Int>,  // no batch would save the plot more per turn
 }
   claim @calendar.size == @plots.size and @savings.size == @plots.size
+  claim @batch_limits.size == @plots.size
   claim @spent_on.size == @season.days.size
   claim every turns in @calendar { turns.size == @season.days.size }
   claim every by_day in @savings { by_day.size == @season.days.size }
@@ -126,6 +128,7 @@ fn Planner.new(plots: [Plot], season: Season) -> Planner {
     spent: turns_taken(plots),
     spent_on: List.filled(season.days.size, 0),
     savings: plots.map(plot => savings_of(plot, season, no_turns(season))),
+    batch_limits: plots.map(plot => batch.most_per_turn(plot, season, no_turns(season))),
   }
 }
 
@@ -242,6 +245,7 @@ fn Planner.give(edit self, plot: Size, added: [Size]) {
   }
 
   @savings[plot] = savings_of(@plots[plot], @season, @calendar[plot])
+  @batch_limits[plot] = batch.most_per_turn(@plots[plot], @season, @calendar[plot])
 }
 
 fn Planner.left(self) -> Count { @season.water.ration - @spent }
@@ -272,21 +276,25 @@ fn Planner.best_batch(self, single: Turn?, edit batches: Offers) -> Choice? {
   claim if single is some(turn) and @is_short(turn.plot) { result is none }
 
   if single is some(turn) and @plots[turn.plot].is_short(@calendar[turn.plot]) { return none }
-  if @batch_among(:short_plots, edit batches) is some(choice) { return choice }
+  if @batch_among(:short_plots, 1, edit batches) is some(choice) { return choice }
 
-  choice = try @batch_among(:all_plots, edit batches)
-  turn = single else return choice
-  if choice.beats_turn(turn.plot, @savings[turn.plot][turn.day]) { choice } else { none }
+  turn = single else return @batch_among(:all_plots, 1, edit batches)
+  saving = @savings[turn.plot][turn.day]
+  choice = try @batch_among(:all_plots, saving, edit batches)
+  if choice.beats_turn(turn.plot, saving) { choice } else { none }
 }
 
 // Returns the batch that saves the most per turn, among the rivals that no single turn would help.
-fn Planner.batch_among(self, rivals: Rivals, edit batches: Offers) -> Choice? {
+// It skips those whose batches can't save `least` per turn, as weighing takes most of the time.
+fn Planner.batch_among(self, rivals: Rivals, least: Int, edit batches: Offers) -> Choice? {
   proved require batches.is_true_of(@plots, @season)
   claim batches.is_true_of(@plots, @season)
   claim if result is some(choice) { @is_fit_batch(choice) }
 
   is_rival = List.filled_by(@plots.size, at => {
-    (rivals is :all_plots or @plots[at].is_short(@calendar[at])) and @is_stalled(at)
+    @batch_limits[at] >= least
+      and (rivals is :all_plots or @plots[at].is_short(@calendar[at]))
+      and @is_stalled(at)
   })
 
   if not is_rival.has(true) { return none }

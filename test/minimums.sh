@@ -33,3 +33,8 @@ awk -v least="$min_turns" '$2 > least { exit 1 }' turns
 # No single turn helps at first, so the plots stay short until a batch comes to them.
 turn_m3=30 top_pct=1 rain_mm=0
 plan "Minimums on dry topsoil"
+
+# Half the plots could use every turn singly, but each dry one gets its batch.
+min_turns=1 even_top_pct=21
+plan "Minimums on dry and moist topsoil"
+[ ! -s short ]

@@ -1,6 +1,7 @@
 # Writes weather.csv, water_days and grove.json. The script that includes this sets plots, ration,
 # turns_per_day, turn_m3, first_water_day, top_pct (the top layer's moisture) and rain_mm (which
-# falls every 41st day). It may set min_turns, which every plot then has.
+# falls every 41st day). It may set min_turns, which every plot then has, and even_top_pct,
+# which every second plot then has in place of top_pct.
 awk -v rain_mm="$rain_mm" 'BEGIN {
   split("31 28 31 30 31 30 31 31 30 31 30 31", length_of)
   print "date,rain_mm,et0_mm"
@@ -17,7 +18,8 @@ awk -F, -v first="$first_water_day" 'NR % 7 == 2 && $1 >= first { print $1 }' \
   weather.csv > water_days
 
 awk -v plots="$plots" -v ration="$ration" -v turns_per_day="$turns_per_day" \
-  -v turn_m3="$turn_m3" -v top_pct="$top_pct" -v min_turns="${min_turns:-}" '
+  -v turn_m3="$turn_m3" -v top_pct="$top_pct" -v min_turns="${min_turns:-}" \
+  -v even_top_pct="${even_top_pct:-$top_pct}" '
   { days = days (NR > 1 ? "," : "") "\"" $1 "\"" }
   END {
     printf "{\"water\":{\"ration\":%d,\"turns_per_day\":%d,", ration, turns_per_day
@@ -33,7 +35,7 @@ awk -v plots="$plots" -v ration="$ration" -v turns_per_day="$turns_per_day" \
       for (layer = 1; layer <= 4; layer++) {
         printf "{\"thickness_cm\":40,\"field_capacity_pct\":%d,", 22 + (n + layer) % 13
         printf "\"wilting_point_pct\":%d,\"moisture_pct\":%d}%s", 8 + n % 7,
-          layer == 1 ? top_pct : 21, layer < 4 ? "," : ""
+          layer == 1 ? (n % 2 ? top_pct : even_top_pct) : 21, layer < 4 ? "," : ""
       }
       print n < plots ? "]}," : "]}]}"
     }
