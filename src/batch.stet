@@ -25,6 +25,25 @@ pub type Finding =
   | all_fall_short
   | hopeless  // none saves a litre, and none will while no day of `largest` gains a turn
 
+// How far a search from one start has got: a batch that ends no later falls far short of a litre.
+// That stays true while no day of `largest` gains a turn, since less water saves no more.
+pub data Mark { day: Size = 0, count: Count = 0 }
+
+// Returns the number of turns up to the mark.
+pub fn Mark.size_in(self, largest: [Count]) -> Count {
+  largest[..@day].sum() + min(@count, largest[@day])
+}
+
+// What holds for all of a plot's smallest batches, whatever the room.
+pub data Limits { most_saved: Millilitres, fewest_turns: Count }
+
+// Returns the size of the largest batch that could save `least` per turn, or 0 if none could.
+pub fn Limits.max_size(self, least: Int) -> Count {
+  if @most_saved == 0 { return 0 }
+  size = if least > 0 { @most_saved / least } else { Int.max_value() }
+  if size < @fewest_turns { 0 } else { size }
+}
+
 pub fn Batch.saves_more_per_turn(self, other: Batch) -> Bool {
   i128(@saving) * other.size > i128(other.saving) * @size
 }
@@ -138,21 +157,17 @@ fn most_from_one_turn(plot: Plot, season: Season, turns: [Size], oil_left: Int) 
   min(of_whole_crop, of_oil_left)
 }
 
-// Returns a limit on what the plot's smallest batches could save per turn, or 0 if it has none. The
-// limit holds whatever the room, so it can spare weighing the plot each time that changes.
-pub fn most_per_turn(plot: Plot, season: Season, turns: [Size]) -> Int {
-  current = loss(plot, season, turns)
-  if current < litre { return 0 }
-
+pub fn limits_of(plot: Plot, season: Season, turns: [Size]) -> Limits {
   // The oil is rounded too, by a few millilitres in each stage.
   slack = rounding_in_oil(plot, season) + 10
+  current = loss(plot, season, turns)
   one_turn =
     most_from_one_turn(plot, season, turns, plot.oil_litres.units - current + litre + slack)
-  if one_turn == 0 { return 0 }
+  if current < litre or one_turn == 0 { return Limits { most_saved: 0, fewest_turns: 0 } }
 
   // A smallest batch saves a litre, and without its last turn it saves less.
   fewest = too_few(plot, season, turns) + max((litre - slack) / one_turn, 1)
-  (litre + one_turn + slack).ceil_div(max(fewest, 2))
+  Limits { most_saved: litre + one_turn + slack, fewest_turns: max(fewest, 2) }
 }
 
 // Returns `from`, or a later count up to `to` that is far short, and within a few of the last such.
@@ -177,11 +192,18 @@ fn leap(from: Size, to: Size, is_far_short: fn(Size) -> Bool) -> Size {
 // asks once no single turn saves that plot anything, so the batch has at least two.
 //
 // Rounding can make a batch save a little less than a smaller one, so halving the sizes could miss
-// the smallest. This leaps only over those that fall far short, and tries the rest in order.
-pub fn weigh(plot: Plot, season: Season, turns: [Size], largest: [Count]) -> Finding {
+// the smallest. This leaps only over those that fall far short, and tries the rest in order. It
+// begins after `mark`, and moves that on.
+pub fn weigh(
+  plot: Plot,
+  season: Season,
+  turns: [Size],
+  largest: [Count],
+  edit mark: Mark,
+) -> Finding {
   claim if result is :smallest(found) { found.is_true_of(plot, season, turns, largest) }
 
-  skipped = too_few(plot, season, turns)
+  skipped = max(too_few(plot, season, turns), mark.size_in(largest))
   if largest.sum() <= skipped { return :hopeless }
 
   current = loss(plot, season, turns)
@@ -200,12 +222,15 @@ pub fn weigh(plot: Plot, season: Season, turns: [Size], largest: [Count]) -> Fin
   var placed = 0
   for day, room in largest {
     poured = min(room, most)
-    passed = leap(max(skipped - placed, 0), poured, count => {
+    from = max(skipped - placed, 0)
+    passed = leap(from, poured, count => {
       current - loss_with(plot, season, turns, turns_until(day, count, largest, most)) < far_short
     })
 
+    if passed > from { mark = Mark { day, count: passed } }
     for count in passed + 1..=poured {
       saving = current - loss_with(plot, season, turns, turns_until(day, count, largest, most))
+      if saving < far_short { mark = Mark { day, count } }
       if saving >= litre {
         return :smallest(Batch { last_day: day, on_last_day: count, size: placed + count, saving })
       }

@@ -2,14 +2,14 @@
 // between, so this keeps what it found last time wherever that still holds.
 part offers_terms
 
-import ./batch { Batch, Finding }
+import ./batch { Batch, Finding, Mark }
 import ./grove { Count, Plot }
 import ./harvest { loss }
 import ./schedule { Turns }
 import ./season { Season }
 
-// The batches that start on one day, with a finding for each plot that has been weighed.
-data Start { largest: List<Count>, findings: List<Finding?> }
+// The batches that start on one day, with a mark for each plot, and a finding if it was weighed.
+data Start { largest: List<Count>, findings: List<Finding?>, marks: List<Mark> }
 
 pub type Offers {
   calendar: List<Turns> = [],  // as it was when the batches were weighed
@@ -20,6 +20,10 @@ pub type Offers {
 pub data Choice { plot: Size, batch: Batch, turns: Turns }
 
 pub fn Offers.new() -> Offers { Offers {} }
+
+fn Start.has_grown(self, largest: [Count]) -> Bool {
+  any day, count in largest { count > @largest[day] }
+}
 
 // Returns each plot's finding from before, if it holds for this `largest` too.
 fn Start.still_true(self, largest: [Count]) -> List<Finding?> {
@@ -35,7 +39,7 @@ fn Start.still_true(self, largest: [Count]) -> List<Finding?> {
 
   var alike = 0
   while alike < largest.size and largest[alike] == @largest[alike] { alike += 1 }
-  has_grown = any day in alike..largest.size { largest[day] > @largest[day] }
+  has_grown = @has_grown(largest)
   @findings.map(known => {
     finding = try known
     holds = match finding {
@@ -48,8 +52,9 @@ fn Start.still_true(self, largest: [Count]) -> List<Finding?> {
   })
 }
 
-// Weighs the plots that `is_rival` marks. `room` has the number of turns that each day can still
-// take, and `left` is the rest of the ration.
+// `room` has the number of turns that each day can still take, and `left` is the rest of the
+// ration. `max_sizes` has each plot's largest batch that could be chosen, or 0 if it is no rival,
+// and a start that is known to need more isn't weighed.
 pub fn Offers.updated(
   self,
   plots: [Plot],
@@ -57,7 +62,7 @@ pub fn Offers.updated(
   calendar: [Turns],
   room: [Count],
   left: Count,
-  is_rival: [Bool],
+  max_sizes: [Count],
 ) -> Offers {
   proved require @is_true_of(plots, season)
   proved require calendar.size == plots.size and room.size == season.days.size
@@ -73,18 +78,20 @@ pub fn Offers.updated(
     }
 
     largest = batch.largest_from(day, room, left)
-    known = if @starts.get(day) is some(some(before)) {
-      before.still_true(largest)
-    } else {
-      List.filled<Finding?>(plots.size, none)
+    var known = List.filled<Finding?>(plots.size, none), marks = List.filled(plots.size, Mark {})
+    if @starts.get(day) is some(some(before)) {
+      known = before.still_true(largest)
+      if not before.has_grown(largest) { marks = before.marks }
     }
 
     findings = List.filled_by<Finding?>(plots.size, at => {
       if is_unchanged[at] and known[at] is some(finding) { return finding }
-      if is_rival[at] { batch.weigh(plots[at], season, calendar[at], largest) } else { none }
+      if not is_unchanged[at] { marks[at] = Mark {} }
+      if marks[at].size_in(largest) >= max_sizes[at] { return none }
+      batch.weigh(plots[at], season, calendar[at], largest, edit marks[at])
     })
 
-    starts.push(Start { largest, findings })
+    starts.push(Start { largest, findings, marks })
   }
 
   Offers { calendar: copy calendar, starts }
@@ -92,13 +99,15 @@ pub fn Offers.updated(
 
 // Returns the rivals' batch that saves the most per turn. A tie goes to the earlier plot, and then
 // the earlier start.
-pub fn Offers.best(self, plots: [Plot], season: Season, is_rival: [Bool]) -> Choice? {
+pub fn Offers.best(self, plots: [Plot], season: Season, max_sizes: [Count]) -> Choice? {
   proved require @is_true_of(plots, season)
-  claim if result is some(choice) { @includes(choice, plots, season) and is_rival[choice.plot] }
+  claim if result is some(choice) {
+    @includes(choice, plots, season) and max_sizes[choice.plot] > 0
+  }
 
   var best: Choice? = none
   for at, plot in plots {
-    if not is_rival[at] { continue }
+    if max_sizes[at] == 0 { continue }
     for entry in @starts {
       start = entry else continue
       some(:smallest(found)) = start.findings[at] else continue

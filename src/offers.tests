@@ -7,24 +7,24 @@ const unwatered: List<Turns> = [[0, 0, 0, 0, 0, 0]]
 test "a batch is weighed again when its room changes" {
   plots = [thin_plot("Bour")]
   season = short_season(9, [1, 2])
-  roomy = Offers.new().updated(plots, season, unwatered, [3, 3, 0, 0, 0, 0], 9, [true])
-  expect roomy.best(plots, season, [true])?.turns == [3, 0, 0, 0, 0, 0]
+  roomy = Offers.new().updated(plots, season, unwatered, [3, 3, 0, 0, 0, 0], 9, [9])
+  expect roomy.best(plots, season, [9])?.turns == [3, 0, 0, 0, 0, 0]
 
-  tight = roomy.updated(plots, season, unwatered, [2, 1, 0, 0, 0, 0], 9, [true])
-  expect tight.best(plots, season, [true])?.turns == [2, 1, 0, 0, 0, 0]
-  expect tight.updated(plots, season, unwatered, [2, 1, 0, 0, 0, 0], 2, [true])
-      .best(plots, season, [true])
+  tight = roomy.updated(plots, season, unwatered, [2, 1, 0, 0, 0, 0], 9, [9])
+  expect tight.best(plots, season, [9])?.turns == [2, 1, 0, 0, 0, 0]
+  expect tight.updated(plots, season, unwatered, [2, 1, 0, 0, 0, 0], 2, [9])
+      .best(plots, season, [9])
     is none
 }
 
 test "a start that had too little is weighed again when turns go back to the ration" {
   plots = [thin_plot("Bour")]
   season = short_season(9, [1])
-  short = Offers.new().updated(plots, season, unwatered, [9, 0, 0, 0, 0, 0], each(1, 2), [true])
-  expect short.best(plots, season, [true]) is none
+  short = Offers.new().updated(plots, season, unwatered, [9, 0, 0, 0, 0, 0], each(1, 2), [9])
+  expect short.best(plots, season, [9]) is none
 
-  enough = short.updated(plots, season, unwatered, [9, 0, 0, 0, 0, 0], 3, [true])
-  expect enough.best(plots, season, [true])?.turns == [3, 0, 0, 0, 0, 0]
+  enough = short.updated(plots, season, unwatered, [9, 0, 0, 0, 0, 0], 3, [9])
+  expect enough.best(plots, season, [9])?.turns == [3, 0, 0, 0, 0, 0]
 }
 
 fn Offers.batches(self) -> List<Batch?> {
@@ -47,11 +47,11 @@ test "the batches that are kept are those that weighing afresh would find" (seed
 
     // A plot's findings may be from long ago, as it isn't weighed while it is no rival.
     if rng.below(2) == 0 {
-      kept = kept.updated(plots, season, calendar, room, left, plots.map(_ => rng.below(2) == 0))
+      kept = kept.updated(plots, season, calendar, room, left, plots.map(_ => Count(rng.below(4))))
       continue
     }
 
-    everyone = plots.map(_ => true)
+    everyone = plots.map(_ => Count(Int.max_value()))
     kept = kept.updated(plots, season, calendar, room, left, everyone)
     afresh = Offers.new().updated(plots, season, calendar, room, left, everyone)
     expect kept.batches() == afresh.batches()

@@ -91,9 +91,9 @@ type Planner {
   spent: Int,  // taken and planned
   spent_on: List<Int>,
 
-  // Plots don't share soil, so a turn changes only its own plot's savings and limit.
+  // Plots don't share soil, so a turn changes only its own plot's savings and limits.
   savings: List<List<Int>>,
-  batch_limits: List<Int>,  // no batch would save the plot more per turn
+  batch_limits: List<batch.Limits>,
 }
   claim @calendar.size == @plots.size and @savings.size == @plots.size
   claim @batch_limits.size == @plots.size
@@ -128,7 +128,7 @@ fn Planner.new(plots: [Plot], season: Season) -> Planner {
     spent: turns_taken(plots),
     spent_on: List.filled(season.days.size, 0),
     savings: plots.map(plot => savings_of(plot, season, no_turns(season))),
-    batch_limits: plots.map(plot => batch.most_per_turn(plot, season, no_turns(season))),
+    batch_limits: plots.map(plot => batch.limits_of(plot, season, no_turns(season))),
   }
 }
 
@@ -245,7 +245,7 @@ fn Planner.give(edit self, plot: Size, added: [Size]) {
   }
 
   @savings[plot] = savings_of(@plots[plot], @season, @calendar[plot])
-  @batch_limits[plot] = batch.most_per_turn(@plots[plot], @season, @calendar[plot])
+  @batch_limits[plot] = batch.limits_of(@plots[plot], @season, @calendar[plot])
 }
 
 fn Planner.left(self) -> Count { @season.water.ration - @spent }
@@ -276,31 +276,30 @@ fn Planner.best_batch(self, single: Turn?, edit batches: Offers) -> Choice? {
   claim if single is some(turn) and @is_short(turn.plot) { result is none }
 
   if single is some(turn) and @plots[turn.plot].is_short(@calendar[turn.plot]) { return none }
-  if @batch_among(:short_plots, 1, edit batches) is some(choice) { return choice }
+  if @batch_among(:short_plots, 0, edit batches) is some(choice) { return choice }
 
-  turn = single else return @batch_among(:all_plots, 1, edit batches)
+  turn = single else return @batch_among(:all_plots, 0, edit batches)
   saving = @savings[turn.plot][turn.day]
   choice = try @batch_among(:all_plots, saving, edit batches)
   if choice.beats_turn(turn.plot, saving) { choice } else { none }
 }
 
 // Returns the batch that saves the most per turn, among the rivals that no single turn would help.
-// It skips those whose batches can't save `least` per turn, as weighing takes most of the time.
+// Weighing takes most of the time, so it may miss one that saves less than `least` per turn.
 fn Planner.batch_among(self, rivals: Rivals, least: Int, edit batches: Offers) -> Choice? {
   proved require batches.is_true_of(@plots, @season)
   claim batches.is_true_of(@plots, @season)
   claim if result is some(choice) { @is_fit_batch(choice) }
 
-  is_rival = List.filled_by(@plots.size, at => {
-    @batch_limits[at] >= least
-      and (rivals is :all_plots or @plots[at].is_short(@calendar[at]))
-      and @is_stalled(at)
+  max_sizes = List.filled_by<Count>(@plots.size, at => {
+    is_rival = rivals is :all_plots or @plots[at].is_short(@calendar[at])
+    if is_rival and @is_stalled(at) { @batch_limits[at].max_size(least) } else { 0 }
   })
 
-  if not is_rival.has(true) { return none }
+  if max_sizes.all(size => size == 0) { return none }
   (room, left) = (@room(), @left())
-  batches = batches.updated(@plots, @season, @calendar, room, left, is_rival)
-  choice = try batches.best(@plots, @season, is_rival)
+  batches = batches.updated(@plots, @season, @calendar, room, left, max_sizes)
+  choice = try batches.best(@plots, @season, max_sizes)
   proof offers.choice_fits(batches, choice, @plots, @season, @calendar, room, left)
   choice
 }
