@@ -52,9 +52,28 @@ fn Start.still_true(self, largest: [Count]) -> List<Finding?> {
   })
 }
 
+// Weighs each plot that has no finding, unless its batch is known to be too large to be chosen.
+fn Start.weigh_unknown(
+  edit self,
+  plots: [Plot],
+  season: Season,
+  calendar: [Turns],
+  max_sizes: [Count],
+) {
+  proved require @is_true_of(plots, season, calendar)
+  claim @is_true_of(plots, season, calendar) and @largest == old @largest
+
+  for at, plot in plots {
+    invariant @is_true_of(plots, season, calendar)
+
+    if @findings[at] is none and @marks[at].size_in(@largest) < max_sizes[at] {
+      @findings[at] = batch.weigh(plot, season, calendar[at], @largest, edit @marks[at])
+    }
+  }
+}
+
 // `room` has the number of turns that each day can still take, and `left` is the rest of the
-// ration. `max_sizes` has each plot's largest batch that could be chosen, or 0 if it is no rival,
-// and a start that is known to need more isn't weighed.
+// ration. `max_sizes` has each plot's largest batch that could be chosen, or 0 if it is no rival.
 pub fn Offers.updated(
   self,
   plots: [Plot],
@@ -84,14 +103,14 @@ pub fn Offers.updated(
       if not before.has_grown(largest) { marks = before.marks }
     }
 
-    findings = List.filled_by<Finding?>(plots.size, at => {
-      if is_unchanged[at] and known[at] is some(finding) { return finding }
-      if not is_unchanged[at] { marks[at] = Mark {} }
-      if marks[at].size_in(largest) >= max_sizes[at] { return none }
-      batch.weigh(plots[at], season, calendar[at], largest, edit marks[at])
-    })
+    var start = Start {
+      largest,
+      findings: List.filled_by(plots.size, at => if is_unchanged[at] { known[at] } else { none }),
+      marks: List.filled_by(plots.size, at => if is_unchanged[at] { marks[at] } else { Mark {} }),
+    }
 
-    starts.push(Start { largest, findings, marks })
+    start.weigh_unknown(plots, season, calendar, max_sizes)
+    starts.push(start)
   }
 
   Offers { calendar: copy calendar, starts }
