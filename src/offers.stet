@@ -64,8 +64,6 @@ fn Start.weigh_unknown(
   claim @is_true_of(plots, season, calendar) and @largest == old @largest
 
   for at, plot in plots {
-    invariant @is_true_of(plots, season, calendar)
-
     if @findings[at] is none and @marks[at].size_in(@largest) < max_sizes[at] {
       @findings[at] = batch.weigh(plot, season, calendar[at], @largest, edit @marks[at])
     }

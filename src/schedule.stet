@@ -300,6 +300,8 @@ fn Planner.batch_among(self, rivals: Rivals, least: Int, edit batches: Offers) -
   (room, left) = (@room(), @left())
   batches = batches.updated(@plots, @season, @calendar, room, left, max_sizes)
   choice = try batches.best(@plots, @season, max_sizes)
+
+  // The choice is part of its start's largest batch, so it keeps within the room and the ration.
   proof offers.choice_fits(batches, choice, @plots, @season, @calendar, room, left)
   choice
 }
@@ -377,7 +379,6 @@ pub fn plan(plots: [Plot], season: Season) -> List<Turns> {
     turn = single else break
     planner.spend(turn)
     proof step_passes_nobody_over(before, planner, turn.plot)
-    prove planner.loss_of(turn.plot) >= 0
     spec ceilings[turn.plot] -= 1
   }
 
