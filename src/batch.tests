@@ -1,6 +1,6 @@
 import random
 import ./fixtures { season_of, short_season, thin_plot, turns_on }
-import ./model { random_dry_grove, with_any_record }
+import ./random_groves { random_dry_grove, with_any_record }
 import ./schedule { no_turns }
 
 fn weigh_afresh(plot: Plot, season: Season, turns: [Size], largest: [Count]) -> Finding {

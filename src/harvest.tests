@@ -1,5 +1,6 @@
 import ./fixtures { dry_season, dry_weather, season_of, small_grove, small_plot, turns_on }
-import ./model { random_grove, slow_days, slow_loss, with_any_record }
+import ./random_groves { random_grove, with_any_record }
+import ./slow_soil { slow_days, slow_loss }
 
 test "each stage takes its part of what the earlier ones left" {
   // Flowering has water. Then 20% of 1,000 litres is lost, and then half of the other 800.

@@ -1,7 +1,8 @@
 import ./fixtures {
   dry_season, dry_weather, season_of, small_grove, small_plot, turns_on, with_past,
 }
-import ./model { random_grove, slow_days, with_any_record }
+import ./random_groves { random_grove, with_any_record }
+import ./slow_soil { slow_days }
 
 test "a turn is shallower on a larger plot" {
   expect turn_depth(small_plot(), dry_season().water) == 30_000

@@ -2,8 +2,10 @@ import time
 import server/scenarios { CommandResult, run_command, write_file }
 import ./fixtures { dry_weather, short_season, small_grove, thin_plot, two_plot_grove }
 import ./grove { Plot }
-import ./model { any_grove, files_of, record_of, slow_plan, with_any_record }
+import ./grove_files { files_of, record_of }
 import ./printed
+import ./random_groves { any_grove, with_any_record }
+import ./slow_planner { slow_plan }
 import ./soil
 
 fn with_tool(scene: fn()) {

@@ -1,6 +1,6 @@
 import random
 import ./fixtures { short_season, thin_plot }
-import ./model { random_dry_grove }
+import ./random_groves { random_dry_grove }
 
 const unwatered: List<Turns> = [[0, 0, 0, 0, 0, 0]]
 

@@ -1,6 +1,6 @@
 import unicode
 import ./fixtures { dry_season, small_plot, turns_on }
-import ./model { NamePiece, name_of, random_grove, with_any_record }
+import ./random_groves { NamePiece, name_of, random_grove, with_any_record }
 import ./printed { cells_of }
 
 expect [0, 1, 49, 50, 149, 150, 12_960].map(n => one_place(n))

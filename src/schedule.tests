@@ -3,10 +3,11 @@ import ./fixtures {
   with_past,
 }
 import ./grove { PastDay }
-import ./model {
-  any_grove, random_dry_grove, random_grove, random_mixed_grove, slow_plan, with_any_record,
-  with_each_batch, with_random_minimums,
+import ./random_groves {
+  any_grove, random_dry_grove, random_grove, random_mixed_grove, with_any_record,
+  with_random_minimums,
 }
+import ./slow_planner { slow_plan, with_each_batch }
 
 fn dry_season_with(ration: grove.Count, turns_per_day: grove.Count? = none) -> Season {
   var season = dry_season()
