@@ -65,31 +65,40 @@ fn slow_smallest(plot: Plot, season: Season, turns: [Size], largest: [Count]) ->
   none
 }
 
-test "finds the batch that trying every size would, however shallow the turns" (seed: u64) {
+// A plot to weigh, its turns so far, and the first day that can be planned.
+data Case { plot: Plot, season: Season, turns: List<Size>, first_day: Size }
+
+// Draws a dry plot with up to two turns, without a record and with one. Its oil is doubled
+// `oil_doublings` times, or halved if that is negative.
+fn any_case(seed: u64, turn_litres: Int, oil_doublings: Int, edit rng: random.Rng) -> Case {
   (plots, drawn) = with_any_record(random_dry_grove(seed), seed)
-  var rng = random.new(seed), season = copy drawn, plot = copy plots[0], turns = no_turns(drawn)
-  season.water.turn_m3 = grove.CubicMetres.units(10 << rng.below(15))
-  plot.oil_litres = grove.Litres.units(plot.oil_litres.units << rng.below(6))
-  past = season.days.count(day => season.is_past(day.date))
-  turns[past + rng.below(turns.size - past)] = rng.below(3)
+  var season = copy drawn, plot = copy plots[0], turns = no_turns(drawn)
+  season.water.turn_m3 = grove.CubicMetres.units(turn_litres)
+  plot.oil_litres = grove.Litres.units((plot.oil_litres.units << 10) >> (10 - oil_doublings))
+  first_day = season.days.count(day => season.is_past(day.date))
+  turns[first_day + rng.below(turns.size - first_day)] = rng.below(3)
+  Case { plot, season, turns, first_day }
+}
+
+test "finds the batch that trying every size would, however shallow the turns" (seed: u64) {
+  var rng = random.new(seed)
+  (turn_litres, oil_doublings) = (10 << rng.below(15), rng.below(6))
+  Case { plot, season, turns, first_day } = any_case(seed, turn_litres, oil_doublings, edit rng)
   limit = 1 << rng.below(10)
   room: List<Count> = season.days.map(_ => if rng.below(3) == 0 { rng.below(limit + 1) } else { 0 })
-  largest = largest_from(past + rng.below(room.size - past), room, rng.below(600))
+  largest = largest_from(first_day + rng.below(room.size - first_day), room, rng.below(600))
 
   found = if weigh_afresh(plot, season, turns, largest) is :smallest(batch) { batch } else { none }
   expect found == slow_smallest(plot, season, turns, largest)
 }
 
 test "every smallest batch keeps within its plot's limits" (seed: u64) {
-  (plots, drawn) = with_any_record(random_dry_grove(seed), seed)
-  var rng = random.new(seed), season = copy drawn, plot = copy plots[0], turns = no_turns(drawn)
-  season.water.turn_m3 = grove.CubicMetres.units(100 << rng.below(12))
-  plot.oil_litres = grove.Litres.units((plot.oil_litres.units << 10) >> rng.below(18))
-  past = season.days.count(day => season.is_past(day.date))
-  turns[past + rng.below(turns.size - past)] = rng.below(3)
+  var rng = random.new(seed)
+  (turn_litres, oil_doublings) = (100 << rng.below(12), 10 - rng.below(18))
+  Case { plot, season, turns, first_day } = any_case(seed, turn_litres, oil_doublings, edit rng)
   limits = limits_of(plot, season, turns)
   room: List<Count> = season.days.map(_ => rng.below(1 << rng.below(7)))
-  for start in past..room.size {
+  for start in first_day..room.size {
     found = slow_smallest(plot, season, turns, largest_from(start, room, 100)) else continue
     if found.size == 1 { continue }
     expect found.saving <= limits.most_saved and found.size >= limits.fewest_turns

@@ -1,5 +1,5 @@
 import ./fixtures { dry_season, dry_weather, season_of, small_grove, small_plot, turns_on }
-import ./random_groves { random_grove, with_any_record }
+import ./random_groves { Date, drawn_turns, random_grove, with_any_record }
 import ./slow_soil { slow_days, slow_loss }
 
 test "each stage takes its part of what the earlier ones left" {
@@ -36,7 +36,7 @@ test "matches the formulas in floating point, to a litre in a thousand" (
 ) {
   (plots, season) = with_any_record(random_grove(seed), seed)
   plot = Plot { ..plots[0], oil_litres: 1000 }
-  turns = turns_on(dates.map(date => Int(date)))[..season.days.size]
+  turns = drawn_turns(dates)
 
   // Water is rounded to 0.001 mm, which is a larger part of the demand of trees that ask for
   // little.
@@ -61,11 +61,7 @@ test "one more turn never leaves the trees thirstier, beyond rounding" (
   extra: Date,
 ) {
   (plots, season) = random_grove(seed)
-  before = dates.map(date => Int(date))
-  drier = ledger.daily(plots[0], season, turns_on(before)[..season.days.size])
-  wetter = ledger.daily(plots[0], season, turns_on(before + [Int(extra)])[..season.days.size])
+  drier = ledger.daily(plots[0], season, drawn_turns(dates))
+  wetter = ledger.daily(plots[0], season, drawn_turns(dates + [extra]))
   for day, entry in drier { expect wetter[day].uptake >= entry.uptake - 10 }
 }
-
-// A day of a generated season.
-type Date = Int where 1 <= it <= 18

@@ -1,7 +1,7 @@
 import ./fixtures {
   dry_season, dry_weather, season_of, small_grove, small_plot, turns_on, with_past,
 }
-import ./random_groves { random_grove, with_any_record }
+import ./random_groves { Date, drawn_turns, random_grove, with_any_record }
 import ./slow_soil { slow_days }
 
 test "a turn is shallower on a larger plot" {
@@ -68,9 +68,6 @@ test "a reading that agrees with the model, or has no figure, changes nothing" {
   expect daily(plot, dry_season(), turns_on([])) == daily(small_plot(), dry_season(), turns_on([]))
 }
 
-// A day of a generated season.
-type Date = Int where 1 <= it <= 18
-
 test "each day's amounts match the formulas in floating point" (seed: u64, dates: List<Date>) {
   expect_amounts_match(seed, dates)
 }
@@ -81,7 +78,7 @@ test "they match after readings that nearly empty a layer and then fill it" {
 
 fn expect_amounts_match(seed: u64, dates: [Date]) {
   (plots, season) = with_any_record(random_grove(seed), seed)
-  turns = turns_on(dates.map(date => Int(date)))[..season.days.size]
+  turns = drawn_turns(dates)
 
   // Each turn, and each of a day's steps, rounds away up to 0.001 mm.
   allowed_mm = 0.05 + 0.001 * F64(dates.size)

@@ -1,11 +1,22 @@
 // Draws groves, records and names, for the tests that take generated inputs.
 import random
 import time
+import ./fixtures { turns_on }
 import ./grove { Crop, PastDay, Period, Plot, Supply }
 import ./season { Season }
 import ./soil { Layer }
 import ./units { Fraction }
 import ./weather { Weather }
+
+const day_count = 18
+
+// A day of a drawn season, counted from 1.
+pub type Date = Int where 1 <= it <= day_count
+
+// Returns the number of turns on each day of a drawn season, given the dates that have one.
+pub fn drawn_turns(dates: [Date]) -> List<Size> {
+  copy turns_on(dates.map(day => Int(day)))[..day_count]
+}
 
 fn date(day: Int) -> time.Date { time.Date.from_day_number(21_000 + day) }
 
@@ -97,7 +108,7 @@ fn random_plots(edit rng: random.Rng) -> List<Plot> {
 // Returns up to three plots with thin soil, in a season so short and dry that turns compete.
 pub fn random_grove(seed: u64) -> (List<Plot>, Season) {
   var rng = random.new(seed)
-  forecast = List.filled_by(18, day => Weather {
+  forecast = List.filled_by(day_count, day => Weather {
     date: date(day),
     rain: if rng.below(9) == 0 { rng.below(30_000) } else { 0 },
     et0: rng.below(12_000),

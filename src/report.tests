@@ -1,7 +1,7 @@
 import unicode
 import ./fixtures { dry_season, small_plot, turns_on }
 import ./random_groves { NamePiece, name_of, random_grove, with_any_record }
-import ./printed { cells_of }
+import ./printed { calendar_in, cells_of }
 
 expect [0, 1, 49, 50, 149, 150, 12_960].map(n => one_place(n))
   == ["0.0", "<0.1", "<0.1", "0.1", "0.1", "0.2", "13.0"]
@@ -87,16 +87,10 @@ test "the printed calendar has every turn, for its own plot and on water days on
   (plots, season) = random_grove(seed)
   calendar = schedule.plan(plots, season)
   shown = watering(plots, season, calendar)
-  var printed = plots.map(_ => schedule.no_turns(season))
+  expect calendar_in(shown, plots, season) == calendar
   for row in shown.lines()[2..] {
-    cells = cells_of(row)
-    expect season.water.days.any(date => "{date}" == cells[0])
-    day = season.days.find_where(day => "{day.date}" == cells[0]) else panic("no such day: {row}")
-    plot = plots.find_where(plot => plot.name == cells[2]) else panic("no such plot: {row}")
-    printed[plot][day] += cells[3].to_int() else panic("not a whole number of turns: {row}")
+    expect season.water.days.any(date => "{date}" == cells_of(row)[0])
   }
-
-  expect printed == calendar
 }
 
 // U+200E is an invisible left-to-right letter. Without it, the figures after an Arabic name join
