@@ -1,6 +1,8 @@
-import ./grove { Count, PastDay, Plot }
+import time
+import ./grove { Count, CubicMetres, Litres, PastDay, Plot }
 import ./season { Season }
 import ./soil { Percent }
+import ./units { Fraction }
 import ./weather
 
 // A grove that is small enough to work out by hand. Its one plot's roots can reach 100 mm of water,
@@ -82,17 +84,64 @@ pub fn thin_plot(name: Str, moisture_pct: Percent = 8) -> Plot {
   }
 }
 
-// The first six days of May, with two for each stage. A `thin_plot` wants 2 mm a day, and a turn
-// gives it 3.
-pub fn short_season(ration: Count, dates: [Int], turns_per_day: Count? = none) -> Season {
-  may = dry_season().days.map(day => day.date)
+// A hectare with 10 cm of soil, at the wilting point at 10%. A percent is a millimetre.
+pub fn hectare(
+  name: Str,
+  oil_litres: Litres,
+  moisture_pct: Percent = 10,
+  min_turns: Count = 0,
+) -> Plot {
+  var plot = Plot { ..thin_plot(name, moisture_pct), hectares: 1, oil_litres, min_turns }
+  plot.layers[0].wilting_point_pct = 10
+  plot
+}
+
+// The setting of a `short_season`. At 4 mm of ET0, a `thin_plot` or a `hectare` wants 2 mm a day.
+pub data Month {
+  number: Int,
+  sensitivities: [Fraction; 3],
+  turn_m3: CubicMetres,
+  et0_mm: List<Int> = [4, 4, 4, 4, 4, 4],  // for each day from the 1st
+}
+
+// A turn gives a `thin_plot` 3 mm.
+pub const may = Month { number: 5, sensitivities: [0.4, 0.2, 0.6], turn_m3: 300 }
+
+// A turn gives a `hectare` 4 mm.
+pub const june = Month { number: 6, sensitivities: [0.5, 0.2, 0.4], turn_m3: 40 }
+
+// The first days of the month, with no rain, and water on these dates. Each stage has a third of
+// the days, and any that are left over come first.
+pub fn short_season(
+  ration: Count,
+  dates: [Int],
+  turns_per_day: Count? = none,
+  month: Month = may,
+) -> Season {
+  forecast = List.filled_by(month.et0_mm.size, at => weather.Weather {
+    date: time.Date { year: 2027, month: month.number, day: at + 1 },
+    rain: 0,
+    et0: month.et0_mm[at] * 1000,
+  })
+
+  (third, left_over) = (forecast.size / 3, forecast.size % 3)
+  periods = List.filled_by(3, at => grove.Period {
+    from: forecast[left_over + at * third].date,
+    to: forecast[left_over + (at + 1) * third - 1].date,
+    sensitivity: month.sensitivities[at],
+  })
+
   crop = grove.Crop {
-    flowering: grove.Period { from: may[0], to: may[1], sensitivity: 0.4 },
-    pit_hardening: grove.Period { from: may[2], to: may[3], sensitivity: 0.2 },
-    oil_formation: grove.Period { from: may[4], to: may[5], sensitivity: 0.6 },
+    flowering: periods[0],
+    pit_hardening: periods[1],
+    oil_formation: periods[2],
     depletion_fraction: 1,
   }
 
-  water = grove.Supply { ration, turn_m3: 300, days: dates.map(at => may[at - 1]), turns_per_day }
-  Season.new(crop, water, may[..6].map(date => weather.Weather { date, rain: 0, et0: 4000 }))
+  days = dates.map(date => forecast[date - 1].date)
+  Season.new(crop, grove.Supply { ration, turn_m3: month.turn_m3, days, turns_per_day }, forecast)
 }
+
+pub const example_grove: Str = embed "../example/grove.json"
+pub const example_weather: Str = embed "../example/weather.csv"
+pub const example_record: Str = embed "../example/record.json"

@@ -1,6 +1,8 @@
-import time
 import server/scenarios { CommandResult, run_command, write_file }
-import ./fixtures { dry_weather, short_season, small_grove, thin_plot, two_plot_grove }
+import ./fixtures {
+  Month, dry_weather, example_grove, example_record, example_weather, hectare, june, short_season,
+  small_grove, thin_plot, two_plot_grove,
+}
 import ./grove { Plot }
 import ./grove_files { files_of, record_of }
 import ./printed
@@ -430,40 +432,7 @@ test "a billion tiny turns that help nobody are left" with scenarios {
   with_tool(() => { expect output_for(plots, season) == expected })
 }
 
-// A hectare with 10 cm of soil, at the wilting point at 10%. A percent is a millimetre.
-fn june_plot(name: Str, oil_litres: grove.Litres, moisture_pct: soil.Percent = 10) -> Plot {
-  var plot = Plot { ..thin_plot(name, moisture_pct), hectares: 1, oil_litres }
-  plot.layers[0].wilting_point_pct = 10
-  plot
-}
-
-// The first days of June, with a third of them for each stage. Unless told otherwise, a `june_plot`
-// wants 2 mm a day, and a turn gives it 4.
-fn june_season(ration: Int, dates: [Int], et0_mm: [Int] = [4, 4, 4, 4, 4, 4]) -> Season {
-  june = List.filled_by(et0_mm.size, at => time.Date { year: 2027, month: 6, day: at + 1 })
-  third = june.size / 3
-  crop = grove.Crop {
-    flowering: grove.Period { from: june[0], to: june[third - 1], sensitivity: 0.5 },
-    pit_hardening: grove.Period { from: june[third], to: june[2 * third - 1], sensitivity: 0.2 },
-    oil_formation: grove.Period {
-      from: june[2 * third],
-      to: june[3 * third - 1],
-      sensitivity: 0.4,
-    },
-    depletion_fraction: 1,
-  }
-
-  water = grove.Supply { ration, turn_m3: 40, days: dates.map(date => june[date - 1]) }
-  forecast = List.filled_by(june.size, at => weather.Weather {
-    date: june[at],
-    rain: 0,
-    et0: et0_mm[at] * 1000,
-  })
-
-  Season.new(crop, water, forecast)
-}
-
-fn oued_and_koudia() -> List<Plot> { [june_plot("Oued", 1000), june_plot("Koudia", 700)] }
+fn oued_and_koudia() -> List<Plot> { [hectare("Oued", 1000), hectare("Koudia", 700)] }
 
 fn run_with_record(plots: [Plot], season: Season, so_far: Str, options: Str = "") -> CommandResult {
   (grove_json, weather_csv) = files_of(plots, season)
@@ -475,7 +444,7 @@ fn run_with_record(plots: [Plot], season: Season, so_far: Str, options: Str = ""
 
 test "the rest of the ration is planned from plan_from" with scenarios {
   plots = oued_and_koudia()
-  season = june_season(3, [1, 3, 5])
+  season = short_season(3, [1, 3, 5], month: june)
   so_far = """
     \{"plan_from": "2027-06-03",
      "turns": [\{"plot": "Koudia", "date": "2027-06-01"}]}
@@ -511,8 +480,8 @@ test "the rest of the ration is planned from plan_from" with scenarios {
 }
 
 test "taken turns stay, though they saved nothing and went over the limit" with scenarios {
-  plots = [june_plot("Oued", 1000, 30), june_plot("Koudia", 700, 14)]
-  var season = june_season(5, [1, 3, 5])
+  plots = [hectare("Oued", 1000, 30), hectare("Koudia", 700, 14)]
+  var season = short_season(5, [1, 3, 5], month: june)
   season.water.turns_per_day = 1
   so_far = """
     \{"plan_from": "2027-06-02",
@@ -549,11 +518,11 @@ test "taken turns stay, though they saved nothing and went over the limit" with 
 }
 
 test "readings correct the ledger, and the plan follows them" with scenarios {
-  var oued = june_plot("Oued", 1000, 20)
+  var oued = hectare("Oued", 1000, 20)
   oued.layers = [oued.layers[0], oued.layers[0]]
   oued.root_depth_cm = 20
-  plots = [oued, june_plot("Koudia", 700, 14)]
-  season = june_season(1, [3, 5])
+  plots = [oued, hectare("Koudia", 700, 14)]
+  season = short_season(1, [3, 5], month: june)
   so_far = """
     \{"plan_from": "2027-06-05",
      "readings": [\{"plot": "Oued", "date": "2027-06-02", "moisture_pct": [null, 10]},
@@ -590,12 +559,11 @@ test "readings correct the ledger, and the plan follows them" with scenarios {
 }
 
 test "--daily counts both kinds of turn, and ends with the correction" with scenarios {
-  var oued = Plot { ..june_plot("Oued", 1000, 20), evaporation_coefficient: 0.5 }
+  var oued = Plot { ..hectare("Oued", 1000, 20), evaporation_coefficient: 0.5 }
   oued.layers[0].thickness_cm = 20
   oued.root_depth_cm = 20
-  plots = [oued, june_plot("Koudia", 700, 12)]
-  var season = june_season(2, [1, 2], [0, 5, 0])
-  season.water.turn_m3 = 100
+  plots = [oued, hectare("Koudia", 700, 12)]
+  season = short_season(2, [1, 2], month: Month { ..june, turn_m3: 100, et0_mm: [0, 5, 0] })
   so_far = """
     \{"plan_from": "2027-06-02",
      "turns": [\{"plot": "Oued", "date": "2027-06-01"}],
@@ -620,8 +588,8 @@ test "--daily counts both kinds of turn, and ends with the correction" with scen
 }
 
 test "a batch starts from the soil as it was read" with scenarios {
-  plots = [june_plot("Oued", 1000, 1)]
-  var season = june_season(6, [1, 3, 5])
+  plots = [hectare("Oued", 1000, 1)]
+  var season = short_season(6, [1, 3, 5], month: june)
   season.water.turn_m3 = 10
   season.water.turns_per_day = 3
   so_far = """
@@ -659,7 +627,7 @@ test "a batch starts from the soil as it was read" with scenarios {
 
 test "says when turns are left because no water day remains" with scenarios {
   plots = oued_and_koudia()
-  var season = june_season(4, [1, 3, 5])
+  var season = short_season(4, [1, 3, 5], month: june)
   season.days[1].rain = 1000
   so_far = """
     \{"plan_from": "2027-06-06",
@@ -703,7 +671,7 @@ test "a turn on the day of plan_from is refused" with scenarios {
     """
 
   with_tool(() => {
-    expect run_with_record(oued_and_koudia(), june_season(3, [1, 3, 5]), so_far)
+    expect run_with_record(oued_and_koudia(), short_season(3, [1, 3, 5], month: june), so_far)
       == refused(1, "record.json: turns: Oued on 2027-06-03: a turn must be before plan_from")
   })
 }
@@ -716,10 +684,11 @@ test "more turns than the ration are refused" with scenarios {
     """
 
   with_tool(() => {
-    expect run_with_record(oued_and_koudia(), june_season(3, [1, 3, 5]), so_far) == refused(
-      1,
-      "record.json: turns: Oued on 2027-06-03: its count makes more turns than the ration",
-    )
+    expect run_with_record(oued_and_koudia(), short_season(3, [1, 3, 5], month: june), so_far)
+      == refused(
+        1,
+        "record.json: turns: Oued on 2027-06-03: its count makes more turns than the ration",
+      )
   })
 }
 
@@ -785,14 +754,10 @@ test "a record of following the calendar so far leaves the past as it was" (seed
   })
 }
 
-fn june_plot_with_minimum(name: Str, oil_litres: grove.Litres, min_turns: grove.Count) -> Plot {
-  Plot { ..june_plot(name, oil_litres), min_turns }
-}
-
 test "each short plot is served, and then the rest of the ration goes where it saves most"
     with scenarios {
-  plots = [june_plot_with_minimum("Oued", 1000, 1), june_plot_with_minimum("Koudia", 200, 1)]
-  season = june_season(3, [1, 3, 5])
+  plots = [hectare("Oued", 1000, min_turns: 1), hectare("Koudia", 200, min_turns: 1)]
+  season = short_season(3, [1, 3, 5], month: june)
   expected = """
     Season  2027-06-01 to 2027-06-06
     Turns   3 of 3 spent
@@ -822,11 +787,11 @@ test "each short plot is served, and then the rest of the ration goes where it s
 
 test "minimums beyond the ration go to the short plot that saves the most" with scenarios {
   plots = [
-    june_plot_with_minimum("Koudia", 200, 2),
-    june_plot_with_minimum("Oued", 1000, 0),
-    june_plot_with_minimum("Jnane", 300, 3),
+    hectare("Koudia", 200, min_turns: 2),
+    hectare("Oued", 1000, min_turns: 0),
+    hectare("Jnane", 300, min_turns: 3),
   ]
-  season = june_season(2, [1, 3, 5])
+  season = short_season(2, [1, 3, 5], month: june)
   expected = """
     Season  2027-06-01 to 2027-06-06
     Turns   2 of 2 spent
@@ -859,11 +824,11 @@ test "minimums beyond the ration go to the short plot that saves the most" with 
 
 test "a tie between short plots goes to the first" with scenarios {
   plots = [
-    june_plot("Oued", 1000),
-    june_plot_with_minimum("Koudia", 200, 1),
-    june_plot_with_minimum("Jnane", 200, 1),
+    hectare("Oued", 1000),
+    hectare("Koudia", 200, min_turns: 1),
+    hectare("Jnane", 200, min_turns: 1),
   ]
-  season = june_season(1, [1, 3, 5])
+  season = short_season(1, [1, 3, 5], month: june)
   expected = """
     Season  2027-06-01 to 2027-06-06
     Turns   1 of 1 spent
@@ -893,8 +858,8 @@ test "a tie between short plots goes to the first" with scenarios {
 }
 
 test "a plot ends short when the water days are full" with scenarios {
-  plots = [june_plot("Oued", 1000), june_plot_with_minimum("Koudia", 200, 3)]
-  var season = june_season(5, [1, 5])
+  plots = [hectare("Oued", 1000), hectare("Koudia", 200, min_turns: 3)]
+  var season = short_season(5, [1, 5], month: june)
   season.water.turns_per_day = 1
   expected = """
     Season  2027-06-01 to 2027-06-06
@@ -924,8 +889,8 @@ test "a plot ends short when the water days are full" with scenarios {
 }
 
 test "a taken turn counts toward the minimum" with scenarios {
-  plots = [june_plot("Oued", 1000), june_plot_with_minimum("Koudia", 200, 2)]
-  season = june_season(3, [1, 3, 5])
+  plots = [hectare("Oued", 1000), hectare("Koudia", 200, min_turns: 2)]
+  season = short_season(3, [1, 3, 5], month: june)
   so_far = """
     \{"plan_from": "2027-06-03",
      "turns": [\{"plot": "Koudia", "date": "2027-06-01"}]}
@@ -961,8 +926,8 @@ test "a taken turn counts toward the minimum" with scenarios {
 }
 
 test "a plot ends short when no water day remains" with scenarios {
-  plots = [june_plot_with_minimum("Oued", 1000, 1), june_plot_with_minimum("Koudia", 200, 2)]
-  season = june_season(4, [1, 3, 5])
+  plots = [hectare("Oued", 1000, min_turns: 1), hectare("Koudia", 200, min_turns: 2)]
+  season = short_season(4, [1, 3, 5], month: june)
   so_far = """
     \{"plan_from": "2027-06-06",
      "turns": [\{"plot": "Koudia", "date": "2027-06-01"},
@@ -1128,8 +1093,8 @@ test "a short plot's single turn comes before another's batch" with scenarios {
 }
 
 test "--daily follows the minimums, and has no line for a short plot" with scenarios {
-  plots = [june_plot("Oued", 1000), june_plot_with_minimum("Koudia", 200, 3)]
-  season = june_season(2, [1, 3, 5])
+  plots = [hectare("Oued", 1000), hectare("Koudia", 200, min_turns: 3)]
+  season = short_season(2, [1, 3, 5], month: june)
   expected = """
     plot,date,stage,turns,start_mm,rain_mm,irrigation_mm,evaporation_mm,uptake_mm,drainage_mm,end_mm,stress_pct
     Oued,2027-06-01,flowering,0,10.000,0.000,0.000,0.000,0.000,0.000,10.000,100.0000
@@ -1149,10 +1114,6 @@ test "--daily follows the minimums, and has no line for a short plot" with scena
 
   with_tool(() => { expect output_for(plots, season, "--daily") == expected })
 }
-
-const example_grove: [u8] = embed "../example/grove.json"
-const example_weather: [u8] = embed "../example/weather.csv"
-const example_record: [u8] = embed "../example/record.json"
 
 test "README.md's example of a record runs" with scenarios {
   with_tool(() => {

@@ -1,6 +1,6 @@
 import ./fixtures {
-  dry_season, dry_weather, season_of, short_season, small_grove, small_plot, thin_plot, turns_on,
-  with_past,
+  dry_season, dry_weather, example_grove, example_weather, season_of, short_season, small_grove,
+  small_plot, thin_plot, turns_on, with_past,
 }
 import ./grove { PastDay }
 import ./random_groves {
@@ -143,31 +143,26 @@ test "a large, dry plot is watered, though each turn gives it only 3 mm" {
   expect turns.sum() == 20
 }
 
-const example_grove: [u8] = embed "../example/grove.json"
-const example_weather: [u8] = embed "../example/weather.csv"
+// The example with no rain. Its first plot is so large and dry that one turn does nothing for it.
+fn dry_example() -> (List<Plot>, Season) {
+  var season = season_of(example_grove, example_weather)
+  for edit day in season.days { day.rain = 0 }
+  var plots: List<Plot> = grove.parse(example_grove).plots
+  plots[0].hectares = 10
+  plots[0].oil_litres = 12_500
+  plots[0].layers[0].moisture_pct = 8
+  (plots, season)
+}
 
 test "a large plot is watered, though one turn can't lift its topsoil to the wilting point" {
-  var season = season_of(example_grove.utf8_lossy(), example_weather.utf8_lossy())
-  for edit day in season.days { day.rain = 0 }
-  first = grove.parse(example_grove.utf8_lossy()).plots[0]
-  var plot = Plot { ..first, hectares: 10, oil_litres: 12_500 }
+  (plots, season) = dry_example()
+  var plot = copy plots[0]
 
   // A turn is 6 mm, and the top 10 cm are 5 or 6 mm short of the wilting point.
   plot.layers[0].moisture_pct = each(9, 8)
   turns = plan([plot], season)[0]
   expect turns.sum() == 18
   expect 265_000 < loss(plot, season, no_turns(season)) - loss(plot, season, turns) < 275_000
-}
-
-// The example with no rain. Its first plot is so large and dry that one turn does nothing for it.
-fn dry_example() -> (List<Plot>, Season) {
-  var season = season_of(example_grove.utf8_lossy(), example_weather.utf8_lossy())
-  for edit day in season.days { day.rain = 0 }
-  var plots: List<Plot> = grove.parse(example_grove.utf8_lossy()).plots
-  plots[0].hectares = 10
-  plots[0].oil_litres = 12_500
-  plots[0].layers[0].moisture_pct = 8
-  (plots, season)
 }
 
 test "a dry plot gets its minimum, though other plots could use the turns singly" {
