@@ -18,6 +18,16 @@ fn with_tool(scene: fn()) {
   })
 }
 
+// Writes the grove's files, and the record's JSON if there is one, and runs the command on them.
+fn run_on(plots: [Plot], season: Season, so_far: Str? = none, options: Str = "") -> CommandResult {
+  (grove_json, weather_csv) = files_of(plots, season)
+  write_file("grove.json", grove_json)
+  write_file("weather.csv", weather_csv)
+  record_json = so_far else return run_command("grove.json weather.csv {options}")
+  write_file("record.json", record_json)
+  run_command("grove.json weather.csv --so-far record.json {options}")
+}
+
 test "prints the calendar, the losses and the ledger" with scenarios {
   expected = """
     Season  2027-05-01 to 2027-05-30
@@ -76,18 +86,9 @@ test "each plot has its own turns, loss and ledger" with scenarios {
   })
 }
 
-// Writes the grove's files, and returns what the command prints for them.
+// Returns what the command prints, given the record that is in the plots' pasts.
 fn output_for(plots: [Plot], season: Season, options: Str = "") -> Text {
-  (grove_json, weather_csv) = files_of(plots, season)
-  write_file("drawn.json", grove_json)
-  write_file("drawn.csv", weather_csv)
-  var command = "drawn.json drawn.csv {options}"
-  if record_of(plots, season) is some(so_far) {
-    write_file("drawn_record.json", so_far)
-    command.add(" --so-far drawn_record.json")
-  }
-
-  outcome = run_command(command)
+  outcome = run_on(plots, season, record_of(plots, season), options)
   expect outcome.exit_code == 0 and outcome.stderr.is_empty()
   outcome.stdout
 }
@@ -240,7 +241,9 @@ test "a batch starts a dry plot, and single turns follow it" with scenarios {
 
     """
 
-  with_tool(() => { expect output_for(plots, short_season(4, [1])) == expected })
+  with_tool(() => {
+    expect run_on(plots, short_season(4, [1])) == CommandResult { stdout: expected }
+  })
 }
 
 test "a batch is never larger than the ration" with scenarios {
@@ -264,7 +267,9 @@ test "a batch is never larger than the ration" with scenarios {
 
     """
 
-  with_tool(() => { expect output_for(plots, short_season(2, [1])) == expected })
+  with_tool(() => {
+    expect run_on(plots, short_season(2, [1])) == CommandResult { stdout: expected }
+  })
 }
 
 test "a batch goes on through the following water days" with scenarios {
@@ -292,7 +297,7 @@ test "a batch goes on through the following water days" with scenarios {
     """
 
   with_tool(() => {
-    expect output_for(plots, short_season(3, [1, 2, 3, 5], 1)) == expected
+    expect run_on(plots, short_season(3, [1, 2, 3, 5], 1)) == CommandResult { stdout: expected }
   })
 }
 
@@ -320,7 +325,9 @@ test "the batch that saves the most per turn is spent" with scenarios {
 
     """
 
-  with_tool(() => { expect output_for(plots, short_season(3, [5])) == expected })
+  with_tool(() => {
+    expect run_on(plots, short_season(3, [5])) == CommandResult { stdout: expected }
+  })
 }
 
 test "a tie between batches goes to the first plot, and then to the earlier start" with scenarios {
@@ -348,7 +355,7 @@ test "a tie between batches goes to the first plot, and then to the earlier star
     """
 
   with_tool(() => {
-    expect output_for(plots, short_season(3, [1, 2])) == expected
+    expect run_on(plots, short_season(3, [1, 2])) == CommandResult { stdout: expected }
   })
 }
 
@@ -377,7 +384,9 @@ test "a single turn comes before a batch that saves less per turn" with scenario
 
     """
 
-  with_tool(() => { expect output_for(plots, short_season(4, [1])) == expected })
+  with_tool(() => {
+    expect run_on(plots, short_season(4, [1])) == CommandResult { stdout: expected }
+  })
 }
 
 test "a batch that saves less than a litre isn't spent" with scenarios {
@@ -401,7 +410,9 @@ test "a batch that saves less than a litre isn't spent" with scenarios {
 
     """
 
-  with_tool(() => { expect output_for(plots, short_season(3, [1])) == expected })
+  with_tool(() => {
+    expect run_on(plots, short_season(3, [1])) == CommandResult { stdout: expected }
+  })
 }
 
 test "a billion tiny turns that help nobody are left" with scenarios {
@@ -429,18 +440,12 @@ test "a billion tiny turns that help nobody are left" with scenarios {
 
     """
 
-  with_tool(() => { expect output_for(plots, season) == expected })
+  with_tool(() => {
+    expect run_on(plots, season) == CommandResult { stdout: expected }
+  })
 }
 
 fn oued_and_koudia() -> List<Plot> { [hectare("Oued", 1000), hectare("Koudia", 700)] }
-
-fn run_with_record(plots: [Plot], season: Season, so_far: Str, options: Str = "") -> CommandResult {
-  (grove_json, weather_csv) = files_of(plots, season)
-  write_file("june.json", grove_json)
-  write_file("june.csv", weather_csv)
-  write_file("record.json", so_far)
-  run_command("june.json june.csv --so-far record.json {options}")
-}
 
 test "the rest of the ration is planned from plan_from" with scenarios {
   plots = oued_and_koudia()
@@ -475,7 +480,7 @@ test "the rest of the ration is planned from plan_from" with scenarios {
     """
 
   with_tool(() => {
-    expect run_with_record(plots, season, so_far) == CommandResult { stdout: expected }
+    expect run_on(plots, season, so_far) == CommandResult { stdout: expected }
   })
 }
 
@@ -513,7 +518,7 @@ test "taken turns stay, though they saved nothing and went over the limit" with 
     """
 
   with_tool(() => {
-    expect run_with_record(plots, season, so_far) == CommandResult { stdout: expected }
+    expect run_on(plots, season, so_far) == CommandResult { stdout: expected }
   })
 }
 
@@ -554,7 +559,7 @@ test "readings correct the ledger, and the plan follows them" with scenarios {
     """
 
   with_tool(() => {
-    expect run_with_record(plots, season, so_far) == CommandResult { stdout: expected }
+    expect run_on(plots, season, so_far) == CommandResult { stdout: expected }
   })
 }
 
@@ -583,7 +588,7 @@ test "--daily counts both kinds of turn, and ends with the correction" with scen
     """
 
   with_tool(() => {
-    expect run_with_record(plots, season, so_far, "--daily") == CommandResult { stdout: expected }
+    expect run_on(plots, season, so_far, "--daily") == CommandResult { stdout: expected }
   })
 }
 
@@ -621,7 +626,7 @@ test "a batch starts from the soil as it was read" with scenarios {
     """
 
   with_tool(() => {
-    expect run_with_record(plots, season, so_far) == CommandResult { stdout: expected }
+    expect run_on(plots, season, so_far) == CommandResult { stdout: expected }
   })
 }
 
@@ -659,7 +664,7 @@ test "says when turns are left because no water day remains" with scenarios {
     """
 
   with_tool(() => {
-    expect run_with_record(plots, season, so_far) == CommandResult { stdout: expected }
+    expect run_on(plots, season, so_far) == CommandResult { stdout: expected }
   })
 }
 
@@ -671,7 +676,7 @@ test "a turn on the day of plan_from is refused" with scenarios {
     """
 
   with_tool(() => {
-    expect run_with_record(oued_and_koudia(), short_season(3, [1, 3, 5], month: june), so_far)
+    expect run_on(oued_and_koudia(), short_season(3, [1, 3, 5], month: june), so_far)
       == refused(1, "record.json: turns: Oued on 2027-06-03: a turn must be before plan_from")
   })
 }
@@ -684,11 +689,10 @@ test "more turns than the ration are refused" with scenarios {
     """
 
   with_tool(() => {
-    expect run_with_record(oued_and_koudia(), short_season(3, [1, 3, 5], month: june), so_far)
-      == refused(
-        1,
-        "record.json: turns: Oued on 2027-06-03: its count makes more turns than the ration",
-      )
+    expect run_on(oued_and_koudia(), short_season(3, [1, 3, 5], month: june), so_far) == refused(
+      1,
+      "record.json: turns: Oued on 2027-06-03: its count makes more turns than the ration",
+    )
   })
 }
 
@@ -782,7 +786,9 @@ test "each short plot is served, and then the rest of the ration goes where it s
 
     """
 
-  with_tool(() => { expect output_for(plots, season) == expected })
+  with_tool(() => {
+    expect run_on(plots, season) == CommandResult { stdout: expected }
+  })
 }
 
 test "minimums beyond the ration go to the short plot that saves the most" with scenarios {
@@ -819,7 +825,9 @@ test "minimums beyond the ration go to the short plot that saves the most" with 
 
     """
 
-  with_tool(() => { expect output_for(plots, season) == expected })
+  with_tool(() => {
+    expect run_on(plots, season) == CommandResult { stdout: expected }
+  })
 }
 
 test "a tie between short plots goes to the first" with scenarios {
@@ -854,7 +862,9 @@ test "a tie between short plots goes to the first" with scenarios {
 
     """
 
-  with_tool(() => { expect output_for(plots, season) == expected })
+  with_tool(() => {
+    expect run_on(plots, season) == CommandResult { stdout: expected }
+  })
 }
 
 test "a plot ends short when the water days are full" with scenarios {
@@ -885,7 +895,9 @@ test "a plot ends short when the water days are full" with scenarios {
 
     """
 
-  with_tool(() => { expect output_for(plots, season) == expected })
+  with_tool(() => {
+    expect run_on(plots, season) == CommandResult { stdout: expected }
+  })
 }
 
 test "a taken turn counts toward the minimum" with scenarios {
@@ -921,7 +933,7 @@ test "a taken turn counts toward the minimum" with scenarios {
     """
 
   with_tool(() => {
-    expect run_with_record(plots, season, so_far) == CommandResult { stdout: expected }
+    expect run_on(plots, season, so_far) == CommandResult { stdout: expected }
   })
 }
 
@@ -958,7 +970,7 @@ test "a plot ends short when no water day remains" with scenarios {
     """
 
   with_tool(() => {
-    expect run_with_record(plots, season, so_far) == CommandResult { stdout: expected }
+    expect run_on(plots, season, so_far) == CommandResult { stdout: expected }
   })
 }
 
@@ -991,7 +1003,9 @@ test "a batch comes before single turns that save less" with scenarios {
 
     """
 
-  with_tool(() => { expect output_for(plots, short_season(4, [1])) == expected })
+  with_tool(() => {
+    expect run_on(plots, short_season(4, [1])) == CommandResult { stdout: expected }
+  })
 }
 
 test "a tie between a batch and a single turn goes to the first plot" with scenarios {
@@ -1019,7 +1033,9 @@ test "a tie between a batch and a single turn goes to the first plot" with scena
 
     """
 
-  with_tool(() => { expect output_for(plots, short_season(7, [1])) == expected })
+  with_tool(() => {
+    expect run_on(plots, short_season(7, [1])) == CommandResult { stdout: expected }
+  })
 }
 
 test "a short plot's batch comes before other plots' turns, and may pass its minimum"
@@ -1054,7 +1070,9 @@ test "a short plot's batch comes before other plots' turns, and may pass its min
 
     """
 
-  with_tool(() => { expect output_for(plots, short_season(4, [1])) == expected })
+  with_tool(() => {
+    expect run_on(plots, short_season(4, [1])) == CommandResult { stdout: expected }
+  })
 }
 
 test "a short plot's single turn comes before another's batch" with scenarios {
@@ -1089,7 +1107,9 @@ test "a short plot's single turn comes before another's batch" with scenarios {
 
     """
 
-  with_tool(() => { expect output_for(plots, short_season(3, [1])) == expected })
+  with_tool(() => {
+    expect run_on(plots, short_season(3, [1])) == CommandResult { stdout: expected }
+  })
 }
 
 test "--daily follows the minimums, and has no line for a short plot" with scenarios {
@@ -1112,7 +1132,9 @@ test "--daily follows the minimums, and has no line for a short plot" with scena
 
     """
 
-  with_tool(() => { expect output_for(plots, season, "--daily") == expected })
+  with_tool(() => {
+    expect run_on(plots, season, options: "--daily") == CommandResult { stdout: expected }
+  })
 }
 
 test "README.md's example of a record runs" with scenarios {
@@ -1194,7 +1216,7 @@ test "a reading fills the depths that have room, and only its excess drains" wit
     """
 
   with_tool(() => {
-    expect run_with_record(plots, season, so_far) == CommandResult { stdout: expected }
+    expect run_on(plots, season, so_far) == CommandResult { stdout: expected }
   })
 }
 
