@@ -84,6 +84,11 @@ pub fn thin_plot(name: Str, moisture_pct: Percent = 8) -> Plot {
   }
 }
 
+// A `thin_plot` at the wilting point, so that single turns help it. Each gives it 1 mm.
+pub fn wide_plot(name: Str, oil_litres: Litres, min_turns: Count = 0) -> Plot {
+  Plot { ..thin_plot(name, 14), hectares: 30, oil_litres, min_turns }
+}
+
 // A hectare with 10 cm of soil, at the wilting point at 10%. A percent is a millimetre.
 pub fn hectare(
   name: Str,
