@@ -114,6 +114,7 @@ pub const may = Month { number: 5, sensitivities: [0.4, 0.2, 0.6], turn_m3: 300 
 
 // A turn gives a `hectare` 4 mm.
 pub const june = Month { number: 6, sensitivities: [0.5, 0.2, 0.4], turn_m3: 40 }
+pub const july = Month { ..june, number: 7 }
 
 // The first days of the month, with no rain, and water on these dates. Each stage has a third of
 // the days, and any that are left over come first.

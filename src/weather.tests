@@ -24,6 +24,10 @@ test "refuses a reading that can't be real" {
   expect refusal("2027-05-02,0,{reading}").contains("et0_mm")
 }
 
+test "refuses a row of bare commas" {
+  expect refusal("2027-05-02,0,5\n,,\n") == "date: must be a date, such as 2026-01-02, on line 3"
+}
+
 test "refuses a file that lacks a column" {
   expect parse("date,rain_mm\n2027-05-02,0") fails csv.RecordError { column: "et0_mm", .. }
 }

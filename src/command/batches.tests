@@ -1,6 +1,6 @@
 // Plots that are too dry for single turns, and where their batches come among other plots' turns.
 import server/scenarios { CommandResult }
-import ../fixtures { short_season, thin_plot, wide_plot }
+import ../fixtures { hectare, july, short_season, thin_plot, wide_plot }
 import ../grove { Plot }
 import ../main { run_on, with_tool }
 
@@ -286,5 +286,35 @@ test "a tie between a batch and a single turn goes to the first plot" with scena
 
   with_tool(() => {
     expect run_on(plots, short_season(7, [1])) == CommandResult { stdout: expected }
+  })
+}
+
+test "a single turn wins a tie with a later plot's batch" with scenarios {
+  plots = [Plot { ..hectare("Jnane", 1000), hectares: 2 }, hectare("Bour", 1000, 6)]
+  season = short_season(2, [1], month: july)
+  expected = """
+    Season  2027-07-01 to 2027-07-06
+    Turns   2 of 2 spent
+    Loss    1280.0 of 2000.0 litres (64.0%)
+    Saved   240.0 litres, against not watering
+
+    Watering calendar
+    Date        Stage      Plot   Turns   mm  Litres lost if one is missed
+    2027-07-01  Flowering  Jnane      2  4.0                         120.0
+
+    Stress in each stage, and expected loss of oil
+    Plot   Turns  Flowering  Pit hardening  Oil formation   Loss  Litres lost  Lost if unwatered
+    Jnane      2       0.0%         100.0%         100.0%  52.0%        520.0              760.0
+    Bour       0     100.0%         100.0%         100.0%  76.0%        760.0              760.0
+
+    Water ledger, in mm
+    Plot   Start  + Rain  + Turns  - Evaporation  - Uptake  - Drainage  = End
+    Jnane   10.0     0.0      4.0            0.0       4.0         0.0   10.0
+    Bour     6.0     0.0      0.0            0.0       0.0         0.0    6.0
+
+    """
+
+  with_tool(() => {
+    expect run_on(plots, season) == CommandResult { stdout: expected }
   })
 }

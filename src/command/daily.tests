@@ -1,6 +1,6 @@
 // The CSV that --daily prints.
 import server/scenarios { CommandResult, run_command, write_file }
-import ../fixtures { Month, hectare, june, short_season, small_grove, two_plot_grove }
+import ../fixtures { Month, hectare, july, june, short_season, small_grove, two_plot_grove }
 import ../grove { Plot }
 import ../main { run_on, with_tool }
 
@@ -81,10 +81,52 @@ test "--daily counts both kinds of turn, and ends with the correction" with scen
   })
 }
 
+test "--daily quotes a name that needs it, and not a negative correction" with scenarios {
+  plots = [hectare(`Oued, "bas"`, 1000, 20)]
+  season = short_season(2, [1, 5], month: Month { ..july, et0_mm: [4, 4, 4, 4, 4, 4, 4] })
+  so_far = """
+    \{"plan_from": "2027-07-04",
+     "turns": [\{"plot": "Oued, \\"bas\\"", "date": "2027-07-01"}],
+     "readings": [\{"plot": "Oued, \\"bas\\"", "date": "2027-07-03", "moisture_pct": [14]}]}
+    """
+
+  expected = """
+    plot,date,stage,turns,start_mm,rain_mm,irrigation_mm,evaporation_mm,uptake_mm,drainage_mm,end_mm,stress_pct,correction_mm
+    "Oued, ""bas""\",2027-07-01,,1,20.000,0.000,4.000,0.000,2.000,0.000,22.000,0.0000,0.000
+    "Oued, ""bas""\",2027-07-02,flowering,0,22.000,0.000,0.000,0.000,2.000,0.000,20.000,0.0000,0.000
+    "Oued, ""bas""\",2027-07-03,flowering,0,20.000,0.000,0.000,0.000,2.000,0.000,12.000,0.0000,-6.000
+    "Oued, ""bas""\",2027-07-04,pit_hardening,0,12.000,0.000,0.000,0.000,2.000,0.000,10.000,0.0000,0.000
+    "Oued, ""bas""\",2027-07-05,pit_hardening,1,10.000,0.000,4.000,0.000,2.000,0.000,12.000,0.0000,0.000
+    "Oued, ""bas""\",2027-07-06,oil_formation,0,12.000,0.000,0.000,0.000,2.000,0.000,10.000,0.0000,0.000
+    "Oued, ""bas""\",2027-07-07,oil_formation,0,10.000,0.000,0.000,0.000,0.000,0.000,10.000,100.0000,0.000
+
+    """
+
+  with_tool(() => {
+    expect run_on(plots, season, so_far, "--daily") == CommandResult { stdout: expected }
+  })
+}
+
 test "--daily doesn't let a spreadsheet run a plot's name" with scenarios {
   with_tool(() => {
     write_file("odd.json", small_grove.replace("Aïn", "=1+1"))
     expect run_command("odd.json weather.csv --daily").stdout.contains("'=1+1")
+  })
+}
+
+test "--daily quotes the row of a name that a spreadsheet might misread, up to the correction"
+    with scenarios {
+  (name, cell) = each(("007", "'007"), ("12/3", "'12/3"), ("=1+1", "'=1+1"), ("(bas)", "(bas)"))
+  season = short_season(0, [], month: Month { ..july, et0_mm: [4, 4, 4, 4] })
+  so_far = """
+    \{"plan_from": "2027-07-01",
+     "readings": [\{"plot": "{name}", "date": "2027-07-01", "moisture_pct": [14]}]}
+    """
+
+  quoted = `"2027-07-01","","0","20.000","0.000","0.000","0.000","2.000","0.000","12.000","0.0000"`
+  with_tool(() => {
+    output = run_on([hectare(name, 1000, 20)], season, so_far, "--daily").stdout
+    expect output.lines()[1] == "\"{cell}\",{quoted},-6.000"
   })
 }
 

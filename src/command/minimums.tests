@@ -1,6 +1,6 @@
 // Who is served first when plots have a minimum, and who is said to be short.
 import server/scenarios { CommandResult }
-import ../fixtures { hectare, june, short_season, thin_plot, wide_plot }
+import ../fixtures { hectare, july, june, short_season, thin_plot, wide_plot }
 import ../grove { Plot }
 import ../main { run_on, with_tool }
 
@@ -291,5 +291,44 @@ test "a plot ends short when no water day remains" with scenarios {
 
   with_tool(() => {
     expect run_on(plots, season, so_far) == CommandResult { stdout: expected }
+  })
+}
+
+test "a plot ends short when its turns would save nothing" with scenarios {
+  plots = [
+    hectare("Young", 0, min_turns: 2),
+    hectare("Jnane", 500, 30, min_turns: 1),
+    hectare("Oued", 1000),
+  ]
+  season = short_season(4, [1, 3, 5], month: july)
+  expected = """
+    Season  2027-07-01 to 2027-07-06
+    Turns   3 of 4 spent, and 1 left because no turn saves oil
+    Loss    0.0 of 1500.0 litres (0.0%)
+    Saved   760.0 litres, against not watering
+    Short   Young gets 0 of its 2
+    Short   Jnane gets 0 of its 1
+
+    Watering calendar
+    Date        Stage          Plot  Turns   mm  Litres lost if one is missed
+    2027-07-01  Flowering      Oued      2  8.0                         200.0
+    2027-07-05  Oil formation  Oued      1  4.0                         400.0
+
+    Stress in each stage, and expected loss of oil
+    Plot   Turns  Flowering  Pit hardening  Oil formation  Loss  Litres lost  Lost if unwatered
+    Young      0     100.0%         100.0%         100.0%  0.0%          0.0                0.0
+    Jnane      0       0.0%           0.0%           0.0%  0.0%          0.0                0.0
+    Oued       3       0.0%           0.0%           0.0%  0.0%          0.0              760.0
+
+    Water ledger, in mm
+    Plot   Start  + Rain  + Turns  - Evaporation  - Uptake  - Drainage  = End
+    Young   10.0     0.0      0.0            0.0       0.0         0.0   10.0
+    Jnane   30.0     0.0      0.0            0.0      12.0         0.0   18.0
+    Oued    10.0     0.0     12.0            0.0      12.0         0.0   10.0
+
+    """
+
+  with_tool(() => {
+    expect run_on(plots, season) == CommandResult { stdout: expected }
   })
 }

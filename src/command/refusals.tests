@@ -1,6 +1,6 @@
 // Mistakes in the command line, and then in the grove, the weather and the record.
 import server/scenarios { CommandResult, run_command, write_file }
-import ../fixtures { dry_weather, hectare, june, short_season, small_grove }
+import ../fixtures { dry_weather, hectare, june, short_season, small_grove, two_plot_grove }
 import ../main { run_on, with_tool }
 
 fn refused(exit_code: u8, message: Str) -> CommandResult {
@@ -50,6 +50,15 @@ test "a mistake in a file names the file and the place" with scenarios {
     write_file("short.csv", dry_weather().replace("2027-05-30,0,10\n", ""))
     expect run_command("grove.json short.csv")
       == refused(1, "short.csv: it doesn't cover 2027-05-30, which is in oil_formation")
+  })
+}
+
+test "two names that print alike are refused" with scenarios {
+  alike = two_plot_grove().replace("Aïn", "Aïn Zitoun").replace("Oued", " aïn  zitoun")
+  with_tool(() => {
+    write_file("alike.json", alike)
+    expect run_command("alike.json weather.csv")
+      == refused(1, `alike.json: "plots": two plots have the same name`)
   })
 }
 
