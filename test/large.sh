@@ -1,35 +1,18 @@
 #!/bin/sh
 # Plans a large grove with the built program, and checks the rules on what it prints.
 set -eu
+. "$(dirname "$0")/helpers.inc"
 
-plots=${PLOTS:-500}
-ration=$((plots * 6))
-turns_per_day=$((plots / 4))
-turn_m3=600 top_pct=21 rain_mm=45 first_water_day=2027-03-01
-. "$(dirname "$0")/write_grove.inc"
+plots=${PLOTS:-$plots}
+turns=$((plots * 6))
+daily_limit=$((plots / 4))
 
-start=$(date +%s)
-"$PROGRAM" grove.json weather.csv > report
-echo "$plots plots and $ration turns took $(($(date +%s) - start)) s"
-grep -qx "Turns   $ration of $ration spent" report
+write_grove ration=$turns turns_per_day=$daily_limit turn_m3=600 top_pct=21 rain_mm=45
+plan "$plots plots and $turns turns"
+expect_turns "$turns of $turns spent"
 
 "$PROGRAM" grove.json weather.csv --daily > daily.csv
-awk -F, -v plots="$plots" -v ration="$ration" -v turns_per_day="$turns_per_day" '
-  function fail(why) { print why ": " $0; failed = 1; exit }
-  FILENAME == "water_days" { is_water_day[$1] = 1; next }
-  FNR == 1 { next }
-  {
-    rows++
-    spent += $4
-    if ($4 > 0 && !($2 in is_water_day)) fail("a turn is on a day with no water")
-    if ((spent_on[$2] += $4) > turns_per_day) fail("a day has too many turns")
-    gap = $5 + $6 + $7 - $8 - $9 - $10 - $11
-    if (gap * gap > 1e-12) fail("a day does not balance")
-    if ($1 == plot && $5 != end) fail("water changed overnight")
-    plot = $1
-    end = $11
-  }
-  END { exit failed || spent != ration || rows != plots * 275 }' water_days daily.csv
+expect_sound_days ration=$turns turns_per_day=$daily_limit
 
 # Work out each plot's irrigation and loss from its daily rows, and compare them with the report.
 awk -v plots="$plots" '
