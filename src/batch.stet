@@ -17,22 +17,28 @@ const litre: Millilitres = 1000
 // more than half of this in a stage.
 const rounding: Water = 10
 
-pub data Batch { last_day: Size, on_last_day: Count, size: Count, saving: Millilitres }
+// Where a batch ends. It has all of `largest` before this day, and `count` turns on it.
+pub data End { day: Size, count: Count }
+
+// The end of a batch that has no turns yet.
+pub const beginning = End { day: 0, count: 0 }
+
+pub fn end_of(largest: [Count]) -> End {
+  End { day: largest.size - 1, count: largest[largest.size - 1] }
+}
+
+// Returns the number of turns in the batch that ends here.
+pub fn End.size_in(self, largest: [Count]) -> Count {
+  largest[..@day].sum() + min(@count, largest[@day])
+}
+
+pub data Batch { end: End, size: Count, saving: Millilitres }
 
 // What is known of one plot's batches from one start.
 pub type Finding =
   | smallest(Batch)  // the smallest that saves a litre
   | all_fall_short
   | hopeless  // none saves a litre, and none will while no day of `largest` gains a turn
-
-// How far a search from one start has got: a batch that ends no later falls far short of a litre.
-// That stays true while no day of `largest` gains a turn, since less water saves no more.
-pub data Mark { day: Size = 0, count: Count = 0 }
-
-// Returns the number of turns up to the mark.
-pub fn Mark.size_in(self, largest: [Count]) -> Count {
-  largest[..@day].sum() + min(@count, largest[@day])
-}
 
 // What holds for all of a plot's smallest batches, whatever the room.
 pub data Limits { most_saved: Millilitres, fewest_turns: Count }
@@ -84,25 +90,22 @@ fn too_few(plot: Plot, season: Season, turns: [Size]) -> Size {
   max(shortfall / depth - turns.sum(), 0)
 }
 
-// Returns the turns on each day of the batch that ends as given. It leaves out those that could
-// only drain, since they would go straight back to the ration.
-fn turns_until(last_day: Size, on_last_day: Count, largest: [Count], most: Size) -> List<Size> {
+// Returns the turns on each day of the batch that ends here. It leaves out those beyond `most` in a
+// day, which could only drain, and so would go straight back to the ration.
+fn End.turns_in(self, largest: [Count], most: Size) -> List<Size> {
   claim result.size == largest.size
   claim every day, count in result {
-    count == min(
-      if day < last_day { largest[day] } else if day == last_day { on_last_day } else { 0 },
-      most,
-    )
+    count == min(if day < @day { largest[day] } else if day == @day { @count } else { 0 }, most)
   }
 
   List.filled_by(largest.size, day => {
-    count = if day < last_day { largest[day] } else if day == last_day { on_last_day } else { 0 }
+    count = if day < @day { largest[day] } else if day == @day { @count } else { 0 }
     min(count, most)
   })
 }
 
 pub fn Batch.turns(self, plot: Plot, season: Season, largest: [Count]) -> List<Size> {
-  turns_until(@last_day, @on_last_day, largest, most_in_a_day(plot, season))
+  @end.turns_in(largest, most_in_a_day(plot, season))
 }
 
 pub fn with_added(turns: [Size], added: [Size]) -> List<Size> {
@@ -188,52 +191,84 @@ fn leap(from: Size, to: Size, is_far_short: fn(Size) -> Bool) -> Size {
   count
 }
 
+// Tries batches from one start on a plot, on top of the turns that it has.
+type Trial {
+  plot: read Plot,
+  season: read Season,
+  turns: [Size],
+  largest: [Count],
+  loss_before: Int,
+  most_in_a_day: Size,
+}
+
+fn Trial.new(plot: Plot, season: Season, turns: [Size], largest: [Count]) -> Trial {
+  Trial {
+    plot,
+    season,
+    turns,
+    largest,
+    loss_before: loss(plot, season, turns),
+    most_in_a_day: most_in_a_day(plot, season),
+  }
+}
+
+fn Trial.saving_with(self, added: [Size]) -> Int {
+  @loss_before - loss_with(@plot, @season, @turns, added)
+}
+
+fn Trial.saving_until(self, end: End) -> Int {
+  @saving_with(end.turns_in(@largest, @most_in_a_day))
+}
+
+// If the largest batch is short only by what rounding could explain, a smaller one might not be.
+// There is hope then, unless even filling the soil on each of its days would fall short.
+fn Trial.is_hopeless(self, far_short: Int) -> Bool {
+  at_most = @saving_until(end_of(@largest))
+  if at_most < far_short { return true }
+  if at_most >= litre { return false }
+  filling: List<Size> = @largest.map(count => if count > 0 { @most_in_a_day } else { 0 })
+  @saving_with(filling) < litre
+}
+
 // Looks for the smallest batch that saves a litre, on top of the plot's `turns`. The planner only
 // asks once no single turn saves that plot anything, so the batch has at least two.
 //
 // Rounding can make a batch save a little less than a smaller one, so halving the sizes could miss
-// the smallest. This leaps only over those that fall far short, and tries the rest in order. It
-// begins after `mark`, and moves that on.
+// the smallest. This leaps only over those that fall far short, and tries the rest in order.
+//
+// Every batch that ends by `mark` falls far short, so the search begins there, and moves it on. A
+// mark stays true while no day of `largest` gains a turn, since less water saves no more.
 pub fn weigh(
   plot: Plot,
   season: Season,
   turns: [Size],
   largest: [Count],
-  edit mark: Mark,
+  edit mark: End,
 ) -> Finding {
   claim if result is :smallest(found) { found.is_true_of(plot, season, turns, largest) }
 
   skipped = max(too_few(plot, season, turns), mark.size_in(largest))
   if largest.sum() <= skipped { return :hopeless }
 
-  current = loss(plot, season, turns)
-  most = most_in_a_day(plot, season)
+  trial = Trial.new(plot, season, turns, largest)
   far_short = litre - rounding_in_oil(plot, season)
-
-  // If the largest batch is short only by what rounding could explain, a smaller one might not be.
-  // They are all tried then, unless even filling the soil on each of its days would fall short.
-  at_most = current - loss_with(plot, season, turns, turns_until(largest.size, 0, largest, most))
-  if at_most < far_short { return :hopeless }
-  if at_most < litre {
-    filling: List<Size> = largest.map(count => if count > 0 { most } else { 0 })
-    if current - loss_with(plot, season, turns, filling) < litre { return :hopeless }
-  }
+  if trial.is_hopeless(far_short) { return :hopeless }
 
   var placed = 0
   for day, room in largest {
-    poured = min(room, most)
+    poured = min(room, trial.most_in_a_day)
     from = max(skipped - placed, 0)
-    passed = leap(from, poured, count => {
-      current - loss_with(plot, season, turns, turns_until(day, count, largest, most)) < far_short
-    })
+    passed = leap(from, poured, count => trial.saving_until(End { day, count }) < far_short)
+    if passed > from { mark = End { day, count: passed } }
 
-    if passed > from { mark = Mark { day, count: passed } }
     for count in passed + 1..=poured {
-      saving = current - loss_with(plot, season, turns, turns_until(day, count, largest, most))
-      if saving < far_short { mark = Mark { day, count } }
+      end = End { day, count }
+      saving = trial.saving_until(end)
       if saving >= litre {
-        return :smallest(Batch { last_day: day, on_last_day: count, size: placed + count, saving })
+        return :smallest(Batch { end, size: placed + count, saving })
       }
+
+      if saving < far_short { mark = end }
     }
 
     placed += room

@@ -4,7 +4,7 @@ import ./random_groves { random_dry_grove, with_any_record }
 import ./schedule { no_turns }
 
 fn weigh_afresh(plot: Plot, season: Season, turns: [Size], largest: [Count]) -> Finding {
-  var mark = Mark {}
+  var mark = beginning
   weigh(plot, season, turns, largest, edit mark)
 }
 
@@ -18,7 +18,7 @@ test "a batch counts if it saves exactly a litre" {
   season = short_season(3, [1])
   enough = Plot { ..thin_plot("Bour"), oil_litres: 10.418 }
   expect weigh_afresh(enough, season, no_turns(season), [3, 0, 0, 0, 0, 0])
-    == :smallest(Batch { last_day: 0, on_last_day: 3, size: 3, saving: 1000 })
+    == :smallest(Batch { end: End { day: 0, count: 3 }, size: 3, saving: 1000 })
 
   too_little = Plot { ..enough, oil_litres: 10.4 }
   expect weigh_afresh(too_little, season, no_turns(season), [3, 0, 0, 0, 0, 0]) is :all_fall_short
@@ -56,9 +56,7 @@ fn slow_smallest(plot: Plot, season: Season, turns: [Size], largest: [Count]) ->
       wetter[day] += 1
       size += 1
       saving = current - loss(plot, season, wetter)
-      if saving >= 1000 {
-        return Batch { last_day: day, on_last_day: count, size, saving }
-      }
+      if saving >= 1000 { return Batch { end: End { day, count }, size, saving } }
     }
   }
 
@@ -117,7 +115,7 @@ test "a plot with less than a litre to save, or turns too shallow to measure, ha
 
 test "a search that goes on from its mark, as the room shrinks, finds the same batch" (seed: u64) {
   (plots, drawn) = random_dry_grove(seed)
-  var rng = random.new(seed), season = copy drawn, mark = Mark {}
+  var rng = random.new(seed), season = copy drawn, mark = beginning
   season.water.turn_m3 = grove.CubicMetres.units(100 << rng.below(8))
   turns = no_turns(season)
   var largest: List<Count> = season.days.map(_ => rng.below(1 << rng.below(6)))
@@ -140,7 +138,7 @@ test "finds a batch that saves a litre, though by rounding a larger one doesn't"
   turns = turns_on([2])[..18]
   largest: List<Count> = List.filled_by(18, day => if day == 7 { 36 } else { 0 })
   expect weigh_afresh(plot, season, turns, largest)
-    == :smallest(Batch { last_day: 7, on_last_day: 22, size: 22, saving: 1063 })
+    == :smallest(Batch { end: End { day: 7, count: 22 }, size: 22, saving: 1063 })
 
   all = List.filled_by(18, day => Size(turns[day] + largest[day]))
   expect loss(plot, season, turns) - loss(plot, season, all) < 1000

@@ -17,8 +17,8 @@ pub spec fn Batch.is_true_of(
   turns: [Size],
   largest: [Count],
 ) -> Bool {
-  @last_day < largest.size
-    and @on_last_day <= largest[@last_day]
+  @end.day < largest.size
+    and @end.count <= largest[@end.day]
     and @saving >= 1000
     and @saving
       == loss(plot, season, turns) - loss_with(plot, season, turns, @turns(plot, season, largest))

@@ -2,14 +2,14 @@
 // between, so this keeps what it found last time wherever that still holds.
 part offers_terms
 
-import ./batch { Batch, Finding, Mark }
+import ./batch { Batch, End, Finding }
 import ./grove { Count, Plot }
 import ./harvest { loss }
 import ./schedule { Turns }
 import ./season { Season }
 
 // The batches that start on one day, with a mark for each plot, and a finding if it was weighed.
-data Start { largest: List<Count>, findings: List<Finding?>, marks: List<Mark> }
+data Start { largest: List<Count>, findings: List<Finding?>, marks: List<End> }
 
 pub type Offers {
   calendar: List<Turns> = [],  // as it was when the batches were weighed
@@ -31,9 +31,9 @@ fn Start.still_true(self, largest: [Count]) -> List<Finding?> {
   claim every at, kept in result {
     if kept is some(:smallest(found)) {
       @findings[at] == kept
-        and found.last_day < largest.size
-        and found.on_last_day <= largest[found.last_day]
-        and every day in 0..found.last_day { largest[day] == @largest[day] }
+        and found.end.day < largest.size
+        and found.end.count <= largest[found.end.day]
+        and every day in 0..found.end.day { largest[day] == @largest[day] }
     }
   }
 
@@ -43,7 +43,7 @@ fn Start.still_true(self, largest: [Count]) -> List<Finding?> {
   @findings.map(known => {
     finding = try known
     holds = match finding {
-      :smallest(found) => found.last_day <= alike and found.on_last_day <= largest[found.last_day]
+      :smallest(found) => found.end.day <= alike and found.end.count <= largest[found.end.day]
       :all_fall_short => alike == largest.size
       :hopeless => not has_grown
     }
@@ -95,7 +95,8 @@ pub fn Offers.updated(
     }
 
     largest = batch.largest_from(day, room, left)
-    var known = List.filled<Finding?>(plots.size, none), marks = List.filled(plots.size, Mark {})
+    var known = List.filled<Finding?>(plots.size, none)
+    var marks = List.filled(plots.size, batch.beginning)
     if @starts.get(day) is some(some(before)) {
       known = before.still_true(largest)
       if not before.has_grown(largest) { marks = before.marks }
@@ -104,7 +105,11 @@ pub fn Offers.updated(
     var start = Start {
       largest,
       findings: List.filled_by(plots.size, at => if is_unchanged[at] { known[at] } else { none }),
-      marks: List.filled_by(plots.size, at => if is_unchanged[at] { marks[at] } else { Mark {} }),
+      marks: List.filled_by(plots.size, at => if is_unchanged[at] {
+        marks[at]
+      } else {
+        batch.beginning
+      }),
     }
 
     start.weigh_unknown(plots, season, calendar, max_sizes)
