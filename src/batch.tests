@@ -1,54 +1,14 @@
 import random
-import ./fixtures { season_of, short_season, thin_plot, turns_on }
 import ./random_groves { random_dry_grove, with_any_record }
 import ./schedule { no_turns }
-
-fn weigh_afresh(plot: Plot, season: Season, turns: [Size], largest: [Count]) -> Finding {
-  var mark = beginning
-  weigh(plot, season, turns, largest, edit mark)
-}
 
 test "the largest batch takes each day's room until the ration runs out" {
   expect largest_from(1, [5, 2, 0, 3, 3], 6) == [0, 2, 0, 3, 1]
   expect largest_from(1, [5, 2, 0, 3, 3], 99) == [0, 2, 0, 3, 3]
 }
 
-test "a batch counts if it saves exactly a litre" {
-  // Three turns save 9.6% of the crop.
-  season = short_season(3, [1])
-  enough = Plot { ..thin_plot("Bour"), oil_litres: 10.418 }
-  expect weigh_afresh(enough, season, no_turns(season), [3, 0, 0, 0, 0, 0])
-    == :smallest(Batch { end: End { day: 0, count: 3 }, size: 3, saving: 1000 })
-
-  too_little = Plot { ..enough, oil_litres: 10.4 }
-  expect weigh_afresh(too_little, season, no_turns(season), [3, 0, 0, 0, 0, 0]) is :all_fall_short
-}
-
-test "turns that could only drain count toward a batch's size, but aren't put on the calendar" {
-  // The 4th's water is gone by the 5th, and either day alone saves less than a litre.
-  var plot = Plot { ..thin_plot("Bour"), oil_litres: 6 }
-  var season = short_season(Int.max_value(), [4, 5])
-  plot.layers[0].field_capacity_pct = 16
-  largest: List<Count> = [0, 0, 0, 1_000_000_000_000, 1_000_000_000_000, 0]
-  :smallest(found) = weigh_afresh(plot, season, no_turns(season), largest) else panic("no batch")
-  expect found.size == 1_000_000_000_001
-    and found.turns(plot, season, largest) == [0, 0, 0, 6, 1, 0]
-}
-
-test "turns that can't lift the topsoil past the wilting point are hopeless, however rich the plot" {
-  season = short_season(2, [1])
-  expect weigh_afresh(thin_plot("Bour"), season, no_turns(season), [2, 0, 0, 0, 0, 0]) is :hopeless
-}
-
-test "turns too shallow to measure save nothing" {
-  var season = short_season(Int.max_value(), [1])
-  season.water.turn_m3 = 0.001
-  expect weigh_afresh(thin_plot("Bour"), season, no_turns(season), [Int.max_value(), 0, 0, 0, 0, 0])
-    is :hopeless
-}
-
-// Tries every size, with none of `weigh`'s shortcuts.
-fn slow_smallest(plot: Plot, season: Season, turns: [Size], largest: [Count]) -> Batch? {
+// Tries every size, with no shortcuts. The search and its bounds are compared with this.
+pub fn slow_smallest(plot: Plot, season: Season, turns: [Size], largest: [Count]) -> Batch? {
   current = loss(plot, season, turns)
   var wetter = copy turns, size = 0
   for day, room in largest {
@@ -64,11 +24,11 @@ fn slow_smallest(plot: Plot, season: Season, turns: [Size], largest: [Count]) ->
 }
 
 // A plot to weigh, its turns so far, and the first day that can be planned.
-data Case { plot: Plot, season: Season, turns: List<Size>, first_day: Size }
+pub data Case { plot: Plot, season: Season, turns: List<Size>, first_day: Size }
 
 // Draws a dry plot with up to two turns, without a record and with one. Its oil is doubled
 // `oil_doublings` times, or halved if that is negative.
-fn any_case(seed: u64, turn_litres: Int, oil_doublings: Int, edit rng: random.Rng) -> Case {
+pub fn any_case(seed: u64, turn_litres: Int, oil_doublings: Int, edit rng: random.Rng) -> Case {
   (plots, drawn) = with_any_record(random_dry_grove(seed), seed)
   var season = copy drawn, plot = copy plots[0], turns = no_turns(drawn)
   season.water.turn_m3 = grove.CubicMetres.units(turn_litres)
@@ -76,70 +36,4 @@ fn any_case(seed: u64, turn_litres: Int, oil_doublings: Int, edit rng: random.Rn
   first_day = season.days.count(day => season.is_past(day.date))
   turns[first_day + rng.below(turns.size - first_day)] = rng.below(3)
   Case { plot, season, turns, first_day }
-}
-
-test "finds the batch that trying every size would, however shallow the turns" (seed: u64) {
-  var rng = random.new(seed)
-  (turn_litres, oil_doublings) = (10 << rng.below(15), rng.below(6))
-  Case { plot, season, turns, first_day } = any_case(seed, turn_litres, oil_doublings, edit rng)
-  limit = 1 << rng.below(10)
-  room: List<Count> = season.days.map(_ => if rng.below(3) == 0 { rng.below(limit + 1) } else { 0 })
-  largest = largest_from(first_day + rng.below(room.size - first_day), room, rng.below(600))
-
-  found = if weigh_afresh(plot, season, turns, largest) is :smallest(batch) { batch } else { none }
-  expect found == slow_smallest(plot, season, turns, largest)
-}
-
-test "every smallest batch keeps within its plot's limits" (seed: u64) {
-  var rng = random.new(seed)
-  (turn_litres, oil_doublings) = (100 << rng.below(12), 10 - rng.below(18))
-  Case { plot, season, turns, first_day } = any_case(seed, turn_litres, oil_doublings, edit rng)
-  limits = limits_of(plot, season, turns)
-  room: List<Count> = season.days.map(_ => rng.below(1 << rng.below(7)))
-  for start in first_day..room.size {
-    found = slow_smallest(plot, season, turns, largest_from(start, room, 100)) else continue
-    if found.size == 1 { continue }
-    expect found.saving <= limits.most_saved and found.size >= limits.fewest_turns
-    expect found.size <= limits.max_size(found.saving / found.size)
-  }
-}
-
-test "a plot with less than a litre to save, or turns too shallow to measure, has no batch" {
-  var season = short_season(9, [1])
-  expect limits_of(Plot { ..thin_plot("Bour"), oil_litres: 1 }, season, no_turns(season))
-      .max_size(0)
-    == 0
-  season.water.turn_m3 = 0.001
-  expect limits_of(thin_plot("Bour"), season, no_turns(season)).max_size(0) == 0
-}
-
-test "a search that goes on from its mark, as the room shrinks, finds the same batch" (seed: u64) {
-  (plots, drawn) = random_dry_grove(seed)
-  var rng = random.new(seed), season = copy drawn, mark = beginning
-  season.water.turn_m3 = grove.CubicMetres.units(100 << rng.below(8))
-  turns = no_turns(season)
-  var largest: List<Count> = season.days.map(_ => rng.below(1 << rng.below(6)))
-  for _ in 0..8 {
-    finding = weigh(plots[0], season, turns, largest, edit mark)
-    found = if finding is :smallest(batch) { batch } else { none }
-    expect found == slow_smallest(plots[0], season, turns, largest)
-
-    day = rng.below(largest.size)
-    largest[day] = rng.below(largest[day] + 1)
-  }
-}
-
-const rounded_grove: [u8] = embed "samples/rounded_batch.json"
-const rounded_weather: [u8] = embed "samples/rounded_batch.csv"
-
-test "finds a batch that saves a litre, though by rounding a larger one doesn't" {
-  plot = grove.parse(rounded_grove.utf8_lossy()).plots[0]
-  season = season_of(rounded_grove.utf8_lossy(), rounded_weather.utf8_lossy())
-  turns = turns_on([2])[..18]
-  largest: List<Count> = List.filled_by(18, day => if day == 7 { 36 } else { 0 })
-  expect weigh_afresh(plot, season, turns, largest)
-    == :smallest(Batch { end: End { day: 7, count: 22 }, size: 22, saving: 1063 })
-
-  all = List.filled_by(18, day => Size(turns[day] + largest[day]))
-  expect loss(plot, season, turns) - loss(plot, season, all) < 1000
 }

@@ -2,7 +2,8 @@
 // between, so this keeps what it found last time wherever that still holds.
 part offers_terms
 
-import ./batch { Batch, End, Finding }
+import ./batch { Batch, End }
+import ./batch_search { Finding, weigh }
 import ./grove { Count, Plot }
 import ./harvest { loss }
 import ./schedule { Turns }
@@ -65,7 +66,7 @@ fn Start.weigh_unknown(
 
   for at, plot in plots {
     if @findings[at] is none and @marks[at].size_in(@largest) < max_sizes[at] {
-      @findings[at] = batch.weigh(plot, season, calendar[at], @largest, edit @marks[at])
+      @findings[at] = weigh(plot, season, calendar[at], @largest, edit @marks[at])
     }
   }
 }

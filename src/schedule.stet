@@ -5,6 +5,7 @@
 part schedule_terms
 
 import ./batch { loss_with, with_added }
+import ./batch_bounds { Limits, limits_of }
 import ./grove { Count, Plot, is_below_minimum, turns_taken }
 import ./harvest { loss }
 import ./offers { Choice, Offers }
@@ -93,7 +94,7 @@ type Planner {
 
   // Plots don't share soil, so a turn changes only its own plot's savings and limits.
   savings: List<List<Int>>,
-  batch_limits: List<batch.Limits>,
+  batch_limits: List<Limits>,
 }
   claim @calendar.size == @plots.size and @savings.size == @plots.size
   claim @batch_limits.size == @plots.size
@@ -128,7 +129,7 @@ fn Planner.new(plots: [Plot], season: Season) -> Planner {
     spent: turns_taken(plots),
     spent_on: List.filled(season.days.size, 0),
     savings: plots.map(plot => savings_of(plot, season, no_turns(season))),
-    batch_limits: plots.map(plot => batch.limits_of(plot, season, no_turns(season))),
+    batch_limits: plots.map(plot => limits_of(plot, season, no_turns(season))),
   }
 }
 
@@ -245,7 +246,7 @@ fn Planner.give(edit self, plot: Size, added: [Size]) {
   }
 
   @savings[plot] = savings_of(@plots[plot], @season, @calendar[plot])
-  @batch_limits[plot] = batch.limits_of(@plots[plot], @season, @calendar[plot])
+  @batch_limits[plot] = limits_of(@plots[plot], @season, @calendar[plot])
 }
 
 fn Planner.left(self) -> Count { @season.water.ration - @spent }
