@@ -75,20 +75,22 @@ fn most_from_one_turn(plot: Plot, season: Season, turns: [Size], oil_left: Int) 
 // What holds for all of a plot's smallest batches, whatever the room.
 pub data Limits { most_saved: Millilitres, fewest_turns: Count }
 
-// Returns the size of the largest batch that could save `least` per turn, or 0 if none could.
-pub fn Limits.max_size(self, least: Int) -> Count {
-  if @most_saved == 0 { return 0 }
-  size = if least > 0 { @most_saved / least } else { Int.max_value() }
-  if size < @fewest_turns { 0 } else { size }
+// Returns the size of the largest batch that could save this much per turn, or none if none could.
+pub fn Limits.max_size(self, per_turn: Int) -> Count? {
+  require per_turn > 0
+
+  size = @most_saved / per_turn
+  if size < @fewest_turns { none } else { size }
 }
 
-pub fn limits_of(plot: Plot, season: Season, turns: [Size]) -> Limits {
+// Returns none if no batch could save the plot a litre.
+pub fn limits_of(plot: Plot, season: Season, turns: [Size]) -> Limits? {
   // The oil is rounded too, by a few millilitres in each stage.
   slack = rounding_in_oil(plot, season) + 10
   current = loss(plot, season, turns)
   one_turn =
     most_from_one_turn(plot, season, turns, plot.oil_litres.units - current + litre + slack)
-  if current < litre or one_turn == 0 { return Limits { most_saved: 0, fewest_turns: 0 } }
+  if current < litre or one_turn == 0 { return none }
 
   // A smallest batch saves a litre, and without its last turn it saves less.
   fewest = too_few(plot, season, turns) + max((litre - slack) / one_turn, 1)

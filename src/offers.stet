@@ -1,141 +1,155 @@
 // Chooses among the plots' batches. The planner may ask before every turn, and little changes in
-// between, so this keeps what it found last time wherever that still holds.
+// between, so all that was found out about batches is kept here for as long as it holds.
 part offers_terms
 
 import ./batch { Batch, End }
+import ./batch_bounds { Limits, limits_of }
 import ./batch_search { Finding, weigh }
 import ./grove { Count, Plot }
 import ./harvest { loss }
 import ./schedule { Turns }
 import ./season { Season }
 
-// The batches that start on one day, with a mark for each plot, and a finding if it was weighed.
-data Start { largest: List<Count>, findings: List<Finding?>, marks: List<End> }
+// How far the search for one plot's batch from one start has got.
+data Search {
+  finding: Finding? = none,     // none if it has to be weighed
+  mark: End = batch.beginning,  // where weighing goes on from
+}
+
+// The batches that start on one day, with a search for each plot.
+data Start { largest: List<Count>, searches: List<Search> }
 
 pub type Offers {
-  calendar: List<Turns> = [],  // as it was when the batches were weighed
-  starts: List<Start?> = [],   // for each day, or none if it has no room
+  limits: List<Limits?>,  // for each plot, or none if it can have no batch
+  starts: List<Start?>,   // for each day, or none if it has no room
 }
+
+// A plot whose batch could be chosen, and the size beyond which it couldn't, if there is one.
+pub data Contender { plot: Size, max_size: Count? = none }
 
 // A batch to spend, with the plot's position and its turns on each day.
 pub data Choice { plot: Size, batch: Batch, turns: Turns }
 
-pub fn Offers.new() -> Offers { Offers {} }
+pub fn Offers.new(plots: [Plot], season: Season, calendar: [Turns]) -> Offers {
+  require calendar.size == plots.size
+  claim result.is_true_of(plots, season, calendar)
 
-fn Start.has_grown(self, largest: [Count]) -> Bool {
-  any day, count in largest { count > @largest[day] }
+  Offers {
+    limits: List.filled_by(plots.size, at => limits_of(plots[at], season, calendar[at])),
+    starts: List.filled(season.days.size, none),
+  }
 }
 
-// Returns each plot's finding from before, if it holds for this `largest` too.
-fn Start.still_true(self, largest: [Count]) -> List<Finding?> {
-  claim result.size == @findings.size
-  claim every at, kept in result {
-    if kept is some(:smallest(found)) {
-      @findings[at] == kept
-        and found.end.day < largest.size
-        and found.end.count <= largest[found.end.day]
-        and every day in 0..found.end.day { largest[day] == @largest[day] }
-    }
+// Begins again for the plot at this position, whose turns have changed.
+pub fn Offers.reset(edit self, at: Size, plot: Plot, season: Season, turns: [Size]) {
+  @limits[at] = limits_of(plot, season, turns)
+  for edit entry in @starts {
+    if edit entry is some(start) { start.searches[at] = Search {} }
+  }
+}
+
+// Returns none if the plot can have no batch, or none that saves `to_match` per turn.
+pub fn Offers.contender(self, plot: Size, to_match: Int?) -> Contender? {
+  claim if result is some(contender) { contender.plot == plot }
+
+  limits = try @limits[plot]
+  saving = to_match else return Contender { plot }
+  Contender { plot, max_size: try limits.max_size(saving) }
+}
+
+// Returns the contenders' batch that saves the most per turn. `room` has the number of turns that
+// each day can still take, and `left` is the rest of the ration.
+pub fn Offers.best(
+  edit self,
+  contenders: [Contender],
+  plots: [Plot],
+  season: Season,
+  calendar: [Turns],
+  room: [Count],
+  left: Count,
+) -> Choice? {
+  proved require @is_true_of(plots, season, calendar) and room.size == season.days.size
+  claim @is_true_of(plots, season, calendar)
+  claim if result is some(choice) {
+    choice.is_for_one_of(contenders)
+      and choice.saves_a_litre(plots, season, calendar)
+      and batch.fits(choice.turns, room, left)
   }
 
+  for day, count in room {
+    if count == 0 {
+      @starts[day] = none
+      continue
+    }
+
+    largest = batch.largest_from(day, room, left)
+    var start = @starts[day].take()
+      else Start { largest, searches: List.filled(plots.size, Search {}) }
+    start.set_largest(largest)
+    start.weigh_unknown(contenders, plots, season, calendar)
+    @starts[day] = start
+  }
+
+  choice = try @best_known(contenders, plots, season)
+
+  // The choice is part of its start's largest batch, so it keeps within the room and the ration.
+  proof choice_is_sound(self, choice, plots, season, calendar, room, left)
+  choice
+}
+
+// Keeps what each search found only if it holds for the new `largest` too.
+fn Start.set_largest(edit self, take largest: List<Count>) {
   var alike = 0
   while alike < largest.size and largest[alike] == @largest[alike] { alike += 1 }
-  has_grown = @has_grown(largest)
-  @findings.map(known => {
-    finding = try known
+  has_grown = any day, count in largest { count > @largest[day] }
+  for edit search in @searches {
+    if has_grown { search.mark = batch.beginning }
+    finding = search.finding else continue
     holds = match finding {
       :smallest(found) => found.end.day <= alike and found.end.count <= largest[found.end.day]
       :all_fall_short => alike == largest.size
       :hopeless => not has_grown
     }
 
-    if holds { finding } else { none }
-  })
+    if not holds { search.finding = none }
+  }
+
+  @largest = largest
 }
 
-// Weighs each plot that has no finding, unless its batch is known to be too large to be chosen.
+// Weighs each contender that has no finding, unless its batch is known to be too large to be
+// chosen.
 fn Start.weigh_unknown(
   edit self,
+  contenders: [Contender],
   plots: [Plot],
   season: Season,
   calendar: [Turns],
-  max_sizes: [Count],
 ) {
   proved require @is_true_of(plots, season, calendar)
   claim @is_true_of(plots, season, calendar) and @largest == old @largest
 
-  for at, plot in plots {
-    if @findings[at] is none and @marks[at].size_in(@largest) < max_sizes[at] {
-      @findings[at] = weigh(plot, season, calendar[at], @largest, edit @marks[at])
-    }
+  for Contender { plot, max_size } in contenders {
+    edit search = @searches[plot]
+    if search.finding is not none { continue }
+    if max_size is some(size) and search.mark.size_in(@largest) >= size { continue }
+    search.finding = weigh(plots[plot], season, calendar[plot], @largest, edit search.mark)
   }
 }
 
-// `room` has the number of turns that each day can still take, and `left` is the rest of the
-// ration. `max_sizes` has each plot's largest batch that could be chosen, or 0 if it is no rival.
-pub fn Offers.updated(
-  self,
-  plots: [Plot],
-  season: Season,
-  calendar: [Turns],
-  room: [Count],
-  left: Count,
-  max_sizes: [Count],
-) -> Offers {
-  proved require @is_true_of(plots, season)
-  proved require calendar.size == plots.size and room.size == season.days.size
-  claim result.is_true_of(plots, season) and result.is_for(calendar, room, left)
-
-  is_unchanged =
-    List.filled_by(plots.size, at => at < @calendar.size and @calendar[at] == calendar[at])
-  var starts = List<Start?>()
-  for day, count in room {
-    if count == 0 {
-      starts.push(none)
-      continue
-    }
-
-    largest = batch.largest_from(day, room, left)
-    var known = List.filled<Finding?>(plots.size, none)
-    var marks = List.filled(plots.size, batch.beginning)
-    if @starts.get(day) is some(some(before)) {
-      known = before.still_true(largest)
-      if not before.has_grown(largest) { marks = before.marks }
-    }
-
-    var start = Start {
-      largest,
-      findings: List.filled_by(plots.size, at => if is_unchanged[at] { known[at] } else { none }),
-      marks: List.filled_by(plots.size, at => if is_unchanged[at] {
-        marks[at]
-      } else {
-        batch.beginning
-      }),
-    }
-
-    start.weigh_unknown(plots, season, calendar, max_sizes)
-    starts.push(start)
-  }
-
-  Offers { calendar: copy calendar, starts }
-}
-
-// Returns the rivals' batch that saves the most per turn. A tie goes to the earlier plot, and then
-// the earlier start.
-pub fn Offers.best(self, plots: [Plot], season: Season, max_sizes: [Count]) -> Choice? {
-  proved require @is_true_of(plots, season)
+// A tie goes to the earlier contender, and then the earlier start.
+fn Offers.best_known(self, contenders: [Contender], plots: [Plot], season: Season) -> Choice? {
   claim if result is some(choice) {
-    @includes(choice, plots, season) and max_sizes[choice.plot] > 0
+    @includes(choice, plots, season) and choice.is_for_one_of(contenders)
   }
 
   var best: Choice? = none
-  for at, plot in plots {
-    if max_sizes[at] == 0 { continue }
+  for Contender { plot, .. } in contenders {
     for entry in @starts {
       start = entry else continue
-      some(:smallest(found)) = start.findings[at] else continue
+      some(:smallest(found)) = start.searches[plot].finding else continue
       if best is some(rival) and not found.saves_more_per_turn(rival.batch) { continue }
-      best = Choice { plot: at, batch: found, turns: found.turns(plot, season, start.largest) }
+      best = Choice { plot, batch: found, turns: found.turns(plots[plot], season, start.largest) }
     }
   }
 

@@ -2,47 +2,49 @@
 part of offers
 
 spec fn Start.is_true_of(self, plots: [Plot], season: Season, calendar: [Turns]) -> Bool {
-  @findings.size == plots.size
+  @searches.size == plots.size
     and calendar.size == plots.size
     and @largest.size == season.days.size
-    and every at, finding in @findings {
-      if finding is some(:smallest(found)) {
+    and every at, search in @searches {
+      if search.finding is some(:smallest(found)) {
         found.is_true_of(plots[at], season, calendar[at], @largest)
       }
     }
 }
 
-// Whether every batch that is kept saves what it says.
-pub spec fn Offers.is_true_of(self, plots: [Plot], season: Season) -> Bool {
-  every entry in @starts {
-    if entry is some(start) { start.is_true_of(plots, season, @calendar) }
+// Whether every batch that is kept saves what it says, on top of this calendar.
+pub spec fn Offers.is_true_of(self, plots: [Plot], season: Season, calendar: [Turns]) -> Bool {
+  calendar.size == plots.size and @starts.size == season.days.size and every entry in @starts {
+    if entry is some(start) { start.is_true_of(plots, season, calendar) }
   }
 }
 
-// Whether the batches were weighed against this calendar, and fit this room and ration.
-pub spec fn Offers.is_for(self, calendar: [Turns], room: [Count], left: Count) -> Bool {
-  @calendar == calendar and every entry in @starts {
-    if entry is some(start) { batch.fits(start.largest, room, left) }
+// Whether the choice is a batch that is kept for its plot, from some start.
+spec fn Offers.includes(self, choice: Choice, plots: [Plot], season: Season) -> Bool {
+  choice.plot < plots.size and any entry in @starts {
+    entry is some(start)
+      and choice.plot < start.searches.size
+      and start.searches[choice.plot].finding is some(:smallest(found))
+      and choice.turns == found.turns(plots[choice.plot], season, start.largest)
   }
 }
 
-// Whether the choice saves a litre, and is a part of some start's largest batch.
-pub spec fn Offers.includes(self, choice: Choice, plots: [Plot], season: Season) -> Bool {
-  choice.plot < plots.size
-    and choice.plot < @calendar.size
-    and loss(plots[choice.plot], season, @calendar[choice.plot])
-        - batch.loss_with(plots[choice.plot], season, @calendar[choice.plot], choice.turns)
+pub spec fn Choice.is_for_one_of(self, contenders: [Contender]) -> Bool {
+  any contender in contenders { contender.plot == @plot }
+}
+
+pub spec fn Choice.saves_a_litre(self, plots: [Plot], season: Season, calendar: [Turns]) -> Bool {
+  @plot < plots.size
+    and @plot < calendar.size
+    and loss(plots[@plot], season, calendar[@plot])
+        - batch.loss_with(plots[@plot], season, calendar[@plot], @turns)
       >= 1000
-    and any entry in @starts {
-      entry is some(start)
-        and choice.turns.size == start.largest.size
-        and every day, count in choice.turns { count <= start.largest[day] }
-    }
 }
 
-// A part of a batch that fits the room and the ration fits them too.
-pub proof fn choice_fits(
-  batches: Offers,
+// A batch that is kept saves a litre. It is part of one that fits the room and the ration, so it
+// fits them too.
+proof fn choice_is_sound(
+  kept: Offers,
   choice: Choice,
   plots: [Plot],
   season: Season,
@@ -50,6 +52,10 @@ pub proof fn choice_fits(
   room: [Count],
   left: Count,
 ) {
-  require batches.is_for(calendar, room, left) and batches.includes(choice, plots, season)
-  claim batch.fits(choice.turns, room, left)
+  require kept.is_true_of(plots, season, calendar) and kept.includes(choice, plots, season)
+  require every entry in kept.starts {
+    if entry is some(start) { batch.fits(start.largest, room, left) }
+  }
+
+  claim choice.saves_a_litre(plots, season, calendar) and batch.fits(choice.turns, room, left)
 }

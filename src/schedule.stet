@@ -5,10 +5,9 @@
 part schedule_terms
 
 import ./batch { loss_with, with_added }
-import ./batch_bounds { Limits, limits_of }
 import ./grove { Count, Plot, is_below_minimum, turns_taken }
 import ./harvest { loss }
-import ./offers { Choice, Offers }
+import ./offers { Choice, Contender, Offers }
 import ./season { Season }
 
 // One plot's number of planned turns on each day of the season.
@@ -92,12 +91,11 @@ type Planner {
   spent: Int,  // taken and planned
   spent_on: List<Int>,
 
-  // Plots don't share soil, so a turn changes only its own plot's savings and limits.
+  // These are remembered for speed. Plots don't share soil, so a turn changes only its own plot's.
   savings: List<List<Int>>,
-  batch_limits: List<Limits>,
+  offers: Offers,
 }
   claim @calendar.size == @plots.size and @savings.size == @plots.size
-  claim @batch_limits.size == @plots.size
   claim @spent_on.size == @season.days.size
   claim every turns in @calendar { turns.size == @season.days.size }
   claim every by_day in @savings { by_day.size == @season.days.size }
@@ -116,26 +114,32 @@ type Planner {
   claim every at, by_day in @savings {
     every day, saving in by_day { saving == gain(@plots[at], @season, @calendar[at], day) }
   }
+  claim @offers.is_true_of(@plots, @season, @calendar)
 
 fn Planner.new(plots: [Plot], season: Season) -> Planner {
   require turns_taken(plots) <= season.water.ration
   claim result.plots == plots and result.season == season
   claim every turns in result.calendar { turns == no_turns(season) }
 
+  calendar = List.filled(plots.size, no_turns(season))
   Planner {
     plots: copy plots,
     season,
-    calendar: List.filled(plots.size, no_turns(season)),
+    calendar,
     spent: turns_taken(plots),
     spent_on: List.filled(season.days.size, 0),
     savings: plots.map(plot => savings_of(plot, season, no_turns(season))),
-    batch_limits: plots.map(plot => limits_of(plot, season, no_turns(season))),
+    offers: Offers.new(plots, season, calendar),
   }
 }
 
 fn Planner.has_room(self, day: Size) -> Bool {
   limit = @season.water.turns_per_day else return true
   @spent_on[day] < limit
+}
+
+fn Planner.is_rival(self, plot: Size, rivals: Rivals) -> Bool {
+  rivals is :all_plots or @plots[plot].is_short(@calendar[plot])
 }
 
 // Returns none if no turn saves anything. A short plot that no turn would help holds nobody up.
@@ -162,7 +166,7 @@ fn Planner.best_among(self, rivals: Rivals) -> Turn? {
     // No rival so far beats `best`.
     invariant @saves_at_most(most, rivals, plot)
 
-    if rivals is :short_plots and not @plots[plot].is_short(@calendar[plot]) { continue }
+    if not @is_rival(plot, rivals) { continue }
     for day, saving in by_day {
       invariant @is_candidate(best, rivals) and most == @saving_of(best)
       invariant @saves_at_most(most, rivals, plot)
@@ -246,7 +250,7 @@ fn Planner.give(edit self, plot: Size, added: [Size]) {
   }
 
   @savings[plot] = savings_of(@plots[plot], @season, @calendar[plot])
-  @batch_limits[plot] = limits_of(@plots[plot], @season, @calendar[plot])
+  @offers.reset(plot, @plots[plot], @season, @calendar[plot])
 }
 
 fn Planner.left(self) -> Count { @season.water.ration - @spent }
@@ -270,41 +274,35 @@ fn Planner.is_stalled(self, plot: Size) -> Bool {
 }
 
 // Returns the batch to spend, if one comes before `single`, which is the best turn.
-fn Planner.best_batch(self, single: Turn?, edit batches: Offers) -> Choice? {
-  proved require batches.is_true_of(@plots, @season)
-  claim batches.is_true_of(@plots, @season)
+fn Planner.best_batch(edit self, single: Turn?) -> Choice? {
+  claim @differs_only_in_offers(old self)
   claim if result is some(choice) { @is_fit_batch(choice) }
   claim if single is some(turn) and @is_short(turn.plot) { result is none }
 
   if single is some(turn) and @plots[turn.plot].is_short(@calendar[turn.plot]) { return none }
-  if @batch_among(:short_plots, 0, edit batches) is some(choice) { return choice }
+  if @batch_among(:short_plots) is some(choice) { return choice }
 
-  turn = single else return @batch_among(:all_plots, 0, edit batches)
+  turn = single else return @batch_among(:all_plots)
   saving = @savings[turn.plot][turn.day]
-  choice = try @batch_among(:all_plots, saving, edit batches)
+  choice = try @batch_among(:all_plots, saving)
   if choice.beats_turn(turn.plot, saving) { choice } else { none }
 }
 
 // Returns the batch that saves the most per turn, among the rivals that no single turn would help.
-// Weighing takes most of the time, so it may miss one that saves less than `least` per turn.
-fn Planner.batch_among(self, rivals: Rivals, least: Int, edit batches: Offers) -> Choice? {
-  proved require batches.is_true_of(@plots, @season)
-  claim batches.is_true_of(@plots, @season)
+// Weighing takes most of the time, so it may miss one that saves less than `to_match` per turn.
+fn Planner.batch_among(edit self, rivals: Rivals, to_match: Int? = none) -> Choice? {
+  claim @differs_only_in_offers(old self)
   claim if result is some(choice) { @is_fit_batch(choice) }
 
-  max_sizes = List.filled_by<Count>(@plots.size, at => {
-    is_rival = rivals is :all_plots or @plots[at].is_short(@calendar[at])
-    if is_rival and @is_stalled(at) { @batch_limits[at].max_size(least) } else { 0 }
-  })
+  var contenders = List<Contender>()
+  for plot in 0..@plots.size {
+    if not @is_rival(plot, rivals) or not @is_stalled(plot) { continue }
+    if @offers.contender(plot, to_match) is some(contender) { contenders.push(contender) }
+  }
 
-  if max_sizes.all(size => size == 0) { return none }
+  if contenders.is_empty() { return none }
   (room, left) = (@room(), @left())
-  batches = batches.updated(@plots, @season, @calendar, room, left, max_sizes)
-  choice = try batches.best(@plots, @season, max_sizes)
-
-  // The choice is part of its start's largest batch, so it keeps within the room and the ration.
-  proof offers.choice_fits(batches, choice, @plots, @season, @calendar, room, left)
-  choice
+  @offers.best(contenders, @plots, @season, @calendar, room, left)
 }
 
 // Returns each plot's planned turns.
@@ -344,16 +342,13 @@ pub fn plan(plots: [Plot], season: Season) -> List<Turns> {
   // out, as a day may have been full when they got it.
   claim if season.water.turns_per_day is none { passes_nobody_over(plots, season, result) }
 
-  var planner = Planner.new(plots, season), batches = Offers.new()
+  var planner = Planner.new(plots, season)
 
   // Each plot's loss stays under its ceiling, and every turn or batch lowers one ceiling.
   spec var ceilings = plots.map(plot => plot.oil_litres.units)
   while planner.spent < season.water.ration {
     invariant ceilings.size == plots.size
     invariant every at, ceiling in ceilings { 0 <= ceiling and planner.loss_of(at) <= ceiling }
-
-    // Single turns don't spoil the kept batches, which have their own copy of the calendar.
-    invariant batches.is_true_of(plots, season)
 
     // No step raises a plot's loss.
     invariant every at, plot in plots {
@@ -368,7 +363,7 @@ pub fn plan(plots: [Plot], season: Season) -> List<Turns> {
 
     spec before = planner
     single = planner.best_turn()
-    if planner.best_batch(single, edit batches) is some(choice) {
+    if planner.best_batch(single) is some(choice) {
       planner.spend_batch(choice.plot, choice.turns)
       proof step_passes_nobody_over(before, planner, choice.plot)
       prove planner.loss_of(choice.plot) >= 0

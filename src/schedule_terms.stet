@@ -150,6 +150,15 @@ spec fn Planner.is_fit_batch(self, choice: Choice) -> Bool {
       <= @loss_of(choice.plot)
 }
 
+spec fn Planner.differs_only_in_offers(self, before: Planner) -> Bool {
+  @plots == before.plots
+    and @season == before.season
+    and @calendar == before.calendar
+    and @spent == before.spent
+    and @spent_on == before.spent_on
+    and @savings == before.savings
+}
+
 spec fn Planner.loss_of(self, plot: Size) -> Int { loss(@plots[plot], @season, @calendar[plot]) }
 
 // The rest describe the search of `savings`, in `best_among`.
