@@ -16,6 +16,8 @@ pub type Turns = List<Size>
 // Both are positions, in the grove's plots and in the season's days.
 data Turn { plot: Size, day: Size }
 
+type Step = turn(Turn) | batch(Choice)
+
 // The plots that compete for a turn or a batch.
 type Rivals = short_plots | all_plots
 
@@ -133,29 +135,35 @@ fn Planner.new(plots: [Plot], season: Season) -> Planner {
   }
 }
 
-fn Planner.has_room(self, day: Size) -> Bool {
-  limit = @season.water.turns_per_day else return true
-  @spent_on[day] < limit
-}
-
-fn Planner.is_rival(self, plot: Size, rivals: Rivals) -> Bool {
-  rivals is :all_plots or @plots[plot].is_short(@calendar[plot])
-}
-
-// Returns none if no turn saves anything. A short plot that no turn would help holds nobody up.
-fn Planner.best_turn(self) -> Turn? {
-  claim if result is some(turn) {
-    @is_best(turn) and @wins_ties(turn)
-  } else {
-    no_turn_saves_more(0, @plots, @season, @calendar)
+// This is rule 4 in NOTES.md. A short plot that nothing would help holds nobody up.
+fn Planner.next_step(edit self) -> Step? {
+  claim @differs_only_in_offers(old self)
+  claim match result {
+    some(:turn(turn)) => @is_best(turn) and @wins_ties(turn)
+    some(:batch(choice)) => @is_fit_batch(choice) and @no_short_plot_saves_more(0)
+    none => no_turn_saves_more(0, @plots, @season, @calendar)
   }
 
-  @best_among(:short_plots) else @best_among(:all_plots)
+  // 1. The best single turn among the short plots.
+  if @best_turn(:short_plots) is some(turn) { return :turn(turn) }
+
+  // 2. The best batch among them.
+  if @best_batch(:short_plots) is some(choice) { return :batch(choice) }
+
+  // 3. Among all the plots, the single turn or batch that saves the most per turn.
+  turn = @best_turn(:all_plots) else return :batch(try @best_batch(:all_plots))
+  saving = @savings[turn.plot][turn.day]
+  if @best_batch(:all_plots, to_match: saving) is some(choice)
+      and choice.beats_turn(turn.plot, saving) {
+    :batch(choice)
+  } else {
+    :turn(turn)
+  }
 }
 
 // Returns none if no turn saves the rivals anything. A tie goes to the earlier plot, and then the
 // earlier day.
-fn Planner.best_among(self, rivals: Rivals) -> Turn? {
+fn Planner.best_turn(self, rivals: Rivals) -> Turn? {
   claim @is_candidate(result, rivals) and @saves_at_most(@saving_of(result), rivals, @plots.size)
   claim @beats_earlier(result, rivals)
 
@@ -179,6 +187,52 @@ fn Planner.best_among(self, rivals: Rivals) -> Turn? {
   }
 
   best
+}
+
+// Returns the batch that saves the most per turn, among the rivals that no single turn would help.
+// Weighing takes most of the time, so it may miss one that saves less than `to_match` per turn.
+fn Planner.best_batch(edit self, rivals: Rivals, to_match: Int? = none) -> Choice? {
+  claim @differs_only_in_offers(old self)
+  claim if result is some(choice) { @is_fit_batch(choice) }
+
+  var contenders = List<Contender>()
+  for plot in 0..@plots.size {
+    if not @is_rival(plot, rivals) or not @is_stalled(plot) { continue }
+    if @offers.contender(plot, to_match) is some(contender) { contenders.push(contender) }
+  }
+
+  if contenders.is_empty() { return none }
+  (room, left) = (@room(), @left())
+  @offers.best(contenders, @plots, @season, @calendar, room, left)
+}
+
+fn Planner.has_room(self, day: Size) -> Bool {
+  limit = @season.water.turns_per_day else return true
+  @spent_on[day] < limit
+}
+
+fn Planner.is_rival(self, plot: Size, rivals: Rivals) -> Bool {
+  rivals is :all_plots or @plots[plot].is_short(@calendar[plot])
+}
+
+fn Planner.left(self) -> Count { @season.water.ration - @spent }
+
+// Returns the number of turns that each day can still take.
+fn Planner.room(self) -> List<Count> {
+  claim result.size == @season.days.size
+  claim every day, count in result { @has_room_for(day, count) }
+
+  List.filled_by(@season.days.size, day => {
+    if not can_plan_on(@season, day) { return 0 }
+    if @season.water.turns_per_day is some(limit) { limit - @spent_on[day] } else { @left() }
+  })
+}
+
+// Whether no single turn would save the plot anything, so that it is weighed for batches.
+fn Planner.is_stalled(self, plot: Size) -> Bool {
+  claim result == @no_turn_helps(plot)
+
+  every day, saving in @savings[plot] { saving <= 0 or not @has_room(day) }
 }
 
 fn Planner.spend(edit self, turn: Turn) {
@@ -253,58 +307,6 @@ fn Planner.give(edit self, plot: Size, added: [Size]) {
   @offers.reset(plot, @plots[plot], @season, @calendar[plot])
 }
 
-fn Planner.left(self) -> Count { @season.water.ration - @spent }
-
-// Returns the number of turns that each day can still take.
-fn Planner.room(self) -> List<Count> {
-  claim result.size == @season.days.size
-  claim every day, count in result { @has_room_for(day, count) }
-
-  List.filled_by(@season.days.size, day => {
-    if not can_plan_on(@season, day) { return 0 }
-    if @season.water.turns_per_day is some(limit) { limit - @spent_on[day] } else { @left() }
-  })
-}
-
-// Whether no single turn would save the plot anything, so that it is weighed for batches.
-fn Planner.is_stalled(self, plot: Size) -> Bool {
-  claim result == @no_turn_helps(plot)
-
-  every day, saving in @savings[plot] { saving <= 0 or not @has_room(day) }
-}
-
-// Returns the batch to spend, if one comes before `single`, which is the best turn.
-fn Planner.best_batch(edit self, single: Turn?) -> Choice? {
-  claim @differs_only_in_offers(old self)
-  claim if result is some(choice) { @is_fit_batch(choice) }
-  claim if single is some(turn) and @is_short(turn.plot) { result is none }
-
-  if single is some(turn) and @plots[turn.plot].is_short(@calendar[turn.plot]) { return none }
-  if @batch_among(:short_plots) is some(choice) { return choice }
-
-  turn = single else return @batch_among(:all_plots)
-  saving = @savings[turn.plot][turn.day]
-  choice = try @batch_among(:all_plots, saving)
-  if choice.beats_turn(turn.plot, saving) { choice } else { none }
-}
-
-// Returns the batch that saves the most per turn, among the rivals that no single turn would help.
-// Weighing takes most of the time, so it may miss one that saves less than `to_match` per turn.
-fn Planner.batch_among(edit self, rivals: Rivals, to_match: Int? = none) -> Choice? {
-  claim @differs_only_in_offers(old self)
-  claim if result is some(choice) { @is_fit_batch(choice) }
-
-  var contenders = List<Contender>()
-  for plot in 0..@plots.size {
-    if not @is_rival(plot, rivals) or not @is_stalled(plot) { continue }
-    if @offers.contender(plot, to_match) is some(contender) { contenders.push(contender) }
-  }
-
-  if contenders.is_empty() { return none }
-  (room, left) = (@room(), @left())
-  @offers.best(contenders, @plots, @season, @calendar, room, left)
-}
-
 // Returns each plot's planned turns.
 pub fn plan(plots: [Plot], season: Season) -> List<Turns> {
   claim terminates
@@ -362,20 +364,20 @@ pub fn plan(plots: [Plot], season: Season) -> List<Turns> {
     decreases ceilings.sum()
 
     spec before = planner
-    single = planner.best_turn()
-    if planner.best_batch(single) is some(choice) {
-      planner.spend_batch(choice.plot, choice.turns)
-      proof step_passes_nobody_over(before, planner, choice.plot)
-      prove planner.loss_of(choice.plot) >= 0
-      spec ceilings[choice.plot] -= 1
-      continue
+    match planner.next_step() {
+      some(:turn(turn)) => {
+        planner.spend(turn)
+        proof step_passes_nobody_over(before, planner, turn.plot)
+        spec ceilings[turn.plot] -= 1
+      }
+      some(:batch(choice)) => {
+        planner.spend_batch(choice.plot, choice.turns)
+        proof step_passes_nobody_over(before, planner, choice.plot)
+        prove planner.loss_of(choice.plot) >= 0
+        spec ceilings[choice.plot] -= 1
+      }
+      none => break  // This is the only way to stop with turns left over.
     }
-
-    // This is the only way to stop with turns left over.
-    turn = single else break
-    planner.spend(turn)
-    proof step_passes_nobody_over(before, planner, turn.plot)
-    spec ceilings[turn.plot] -= 1
   }
 
   planner.calendar

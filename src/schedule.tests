@@ -181,7 +181,7 @@ test "a dry plot's batch comes before single turns that save millilitres" {
 
 test "a tenth of the drawn dry groves are watered though no single turn saves oil" {
   watered = List.filled_by(400, seed => random_dry_grove(u64(seed))).filter(((plots, season)) => {
-    Planner.new(plots, season).best_turn() is none
+    Planner.new(plots, season).best_turn(:all_plots) is none
       and plan(plots, season).any(turns => turns.sum() > 0)
   })
 

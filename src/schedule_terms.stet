@@ -161,7 +161,7 @@ spec fn Planner.differs_only_in_offers(self, before: Planner) -> Bool {
 
 spec fn Planner.loss_of(self, plot: Size) -> Int { loss(@plots[plot], @season, @calendar[plot]) }
 
-// The rest describe the search of `savings`, in `best_among`.
+// The rest describe the search of `savings`, in `best_turn`.
 spec fn Planner.is_among(self, plot: Int, rivals: Rivals) -> Bool {
   rivals is :all_plots or @is_short(plot)
 }
