@@ -90,15 +90,27 @@ pub fn Offers.best(
     @starts[day] = start
   }
 
-  choice = try @best_known(contenders, plots, season)
+  choice = try @best_known(contenders, plots, season, calendar)
 
   // The choice is part of its start's largest batch, so it keeps within the room and the ration.
-  proof choice_is_sound(self, choice, plots, season, calendar, room, left)
+  proof choice_fits(self, choice, room, left)
   choice
 }
 
 // Keeps what each search found only if it holds for the new `largest` too.
 fn Start.set_largest(edit self, take largest: List<Count>) {
+  claim @largest == old largest and @searches.size == old @searches.size
+
+  // A batch is kept only if it has the same turns as before.
+  claim every at, search in @searches {
+    if search.finding is some(:smallest(found)) {
+      (old @searches)[at].finding == search.finding
+        and found.end.day < @largest.size
+        and found.end.count <= @largest[found.end.day]
+        and every day in 0..found.end.day { @largest[day] == (old @largest)[day] }
+    }
+  }
+
   var alike = 0
   while alike < largest.size and largest[alike] == @largest[alike] { alike += 1 }
   has_grown = any day, count in largest { count > @largest[day] }
@@ -138,9 +150,18 @@ fn Start.weigh_unknown(
 }
 
 // A tie goes to the earlier contender, and then the earlier start.
-fn Offers.best_known(self, contenders: [Contender], plots: [Plot], season: Season) -> Choice? {
+fn Offers.best_known(
+  self,
+  contenders: [Contender],
+  plots: [Plot],
+  season: Season,
+  calendar: [Turns],
+) -> Choice? {
+  proved require @is_true_of(plots, season, calendar)
   claim if result is some(choice) {
-    @includes(choice, plots, season) and choice.is_for_one_of(contenders)
+    choice.is_for_one_of(contenders)
+      and choice.saves_a_litre(plots, season, calendar)
+      and @includes(choice)
   }
 
   var best: Choice? = none

@@ -19,13 +19,12 @@ pub spec fn Offers.is_true_of(self, plots: [Plot], season: Season, calendar: [Tu
   }
 }
 
-// Whether the choice is a batch that is kept for its plot, from some start.
-spec fn Offers.includes(self, choice: Choice, plots: [Plot], season: Season) -> Bool {
-  choice.plot < plots.size and any entry in @starts {
+// Whether the choice is a part of some start's largest batch.
+spec fn Offers.includes(self, choice: Choice) -> Bool {
+  any entry in @starts {
     entry is some(start)
-      and choice.plot < start.searches.size
-      and start.searches[choice.plot].finding is some(:smallest(found))
-      and choice.turns == found.turns(plots[choice.plot], season, start.largest)
+      and choice.turns.size == start.largest.size
+      and every day, count in choice.turns { count <= start.largest[day] }
   }
 }
 
@@ -41,21 +40,11 @@ pub spec fn Choice.saves_a_litre(self, plots: [Plot], season: Season, calendar: 
       >= 1000
 }
 
-// A batch that is kept saves a litre. It is part of one that fits the room and the ration, so it
-// fits them too.
-proof fn choice_is_sound(
-  kept: Offers,
-  choice: Choice,
-  plots: [Plot],
-  season: Season,
-  calendar: [Turns],
-  room: [Count],
-  left: Count,
-) {
-  require kept.is_true_of(plots, season, calendar) and kept.includes(choice, plots, season)
-  require every entry in kept.starts {
+// A part of a batch that fits the room and the ration fits them too.
+proof fn choice_fits(kept: Offers, choice: Choice, room: [Count], left: Count) {
+  require kept.includes(choice) and every entry in kept.starts {
     if entry is some(start) { batch.fits(start.largest, room, left) }
   }
 
-  claim choice.saves_a_litre(plots, season, calendar) and batch.fits(choice.turns, room, left)
+  claim batch.fits(choice.turns, room, left)
 }
