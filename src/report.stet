@@ -8,6 +8,61 @@ import ./ledger
 import ./schedule { Turns }
 import ./season { Season }
 
+table LossColumn    | heading: Str {
+  plot              | "Plot"
+  turns             | "Turns"
+  taken             | "Taken"
+  planned           | "Planned"
+  flowering         | Stage.flowering.title
+  pit_hardening     | Stage.pit_hardening.title
+  oil_formation     | Stage.oil_formation.title
+  share             | "Loss"
+  litres            | "Litres lost"
+  unwatered         | "Lost if unwatered"
+  not_watered_again | "Lost if not watered again"
+}
+
+table LedgerColumn | heading: Str {
+  plot             | "Plot"
+  start            | "Start"
+  correction       | "+ Correction"
+  rain             | "+ Rain"
+  irrigation       | "+ Turns"
+  evaporation      | "- Evaporation"
+  uptake           | "- Uptake"
+  drainage         | "- Drainage"
+  end              | "= End"
+}
+
+// A table's header and its rows are made from the same list of columns.
+data Layout { saved_against: Text, losses: List<LossColumn>, ledger: List<LedgerColumn> }
+
+const without_record = Layout {
+  saved_against: "not watering",
+  losses: [:plot, :turns, :flowering, :pit_hardening, :oil_formation, :share, :litres, :unwatered],
+  ledger: [:plot, :start, :rain, :irrigation, :evaporation, :uptake, :drainage, :end],
+}
+
+const with_record = Layout {
+  saved_against: "not watering again",
+  losses: [
+    :plot,
+    :taken,
+    :planned,
+    :flowering,
+    :pit_hardening,
+    :oil_formation,
+    :share,
+    :litres,
+    :not_watered_again,
+  ],
+  ledger: [:plot, :start, :correction, :rain, :irrigation, :evaporation, :uptake, :drainage, :end],
+}
+
+fn layout_of(season: Season) -> Layout {
+  if season.has_record() { with_record } else { without_record }
+}
+
 // Shows a count of thousandths to one decimal place. An amount that is too small to show is marked,
 // so that a turn never seems to save nothing.
 fn one_place(thousandths: Int) -> Text {
@@ -76,7 +131,7 @@ fn grove_loss(plots: [Plot], season: Season, calendar: [Turns]) -> Int {
 }
 
 fn why_left(season: Season) -> Str {
-  if season.has_record() and season.water.days.all(date => season.is_past(date)) {
+  if season.plan_from is some(from) and season.water.days.all(date => date < from) {
     "no water day remains"
   } else if season.water.turns_per_day is none {
     "no turn saves oil"
@@ -145,12 +200,11 @@ fn summary(plots: [Plot], season: Season, calendar: [Turns]) -> Text {
   unwatered_loss = grove_loss(plots, season, List.filled(plots.size, schedule.no_turns(season)))
   used = turns_used(plots, season, calendar)
   from = if season.plan_from is some(date) { "\nFrom    {date}" } else { "" }
-  again = if season.has_record() { " again" } else { "" }
   """
     Season  {season.days[0].date} to {season.days[season.days.size - 1].date}{from}
     Turns   {used}
     Loss    {one_place(loss)} of {one_place(full_yield)} litres ({percent(loss, full_yield)})
-    Saved   {one_place(unwatered_loss - loss)} litres, against not watering{again}
+    Saved   {one_place(unwatered_loss - loss)} litres, against {layout_of(season).saved_against}
     {shortfalls(plots, calendar)}
     """
 }
@@ -206,17 +260,19 @@ fn loss_row(plot: Plot, season: Season, turns: [Size]) -> List<Text> {
   claim shows_loss(result, plot, season, turns)
 
   entries = ledger.daily(plot, season, turns)
-  var row: List<Text> = [plot.name]
-  if season.has_record() { row.push("{plot.taken()}") }
-  row.push("{turns.sum()}")
-  for stage in Stage.all {
-    row.push(percent(harvest.stress_in(stage, season, entries), full_stress))
-  }
-
   loss = harvest.loss(plot, season, turns)
   unwatered_loss = harvest.loss(plot, season, schedule.no_turns(season))
-  row.append([percent(loss, plot.oil_litres.units), one_place(loss), one_place(unwatered_loss)])
-  row
+  layout_of(season).losses.map(column => match column {
+    :plot => plot.name
+    :taken => "{plot.taken()}"
+    :turns | :planned => "{turns.sum()}"
+    :flowering => percent(harvest.stress_in(:flowering, season, entries), full_stress)
+    :pit_hardening => percent(harvest.stress_in(:pit_hardening, season, entries), full_stress)
+    :oil_formation => percent(harvest.stress_in(:oil_formation, season, entries), full_stress)
+    :share => percent(loss, plot.oil_litres.units)
+    :litres => one_place(loss)
+    :unwatered | :not_watered_again => one_place(unwatered_loss)
+  })
 }
 
 fn losses(plots: [Plot], season: Season, calendar: [Turns]) -> Text {
@@ -226,17 +282,7 @@ fn losses(plots: [Plot], season: Season, calendar: [Turns]) -> Text {
       and every at, plot in plots { rows[at + 1] == loss_row(plot, season, calendar[at]) }
   }
 
-  var header: List<Text> = if season.has_record() {
-    ["Plot", "Taken", "Planned"]
-  } else {
-    ["Plot", "Turns"]
-  }
-
-  for stage in Stage.all { header.push(stage.title) }
-  header.append(["Loss", "Litres lost"])
-  header.push(if season.has_record() { "Lost if not watered again" } else { "Lost if unwatered" })
-
-  var rows: List<List<Text>> = [header]
+  var rows: List<List<Text>> = [layout_of(season).losses.map(column => "{column.heading}")]
   for at, plot in plots { rows.push(loss_row(plot, season, calendar[at])) }
   section("Stress in each stage, and expected loss of oil", rows, 1)
 }
@@ -245,9 +291,17 @@ fn ledger_row(plot: Plot, season: Season, turns: [Size]) -> List<Text> {
   claim shows_ledger(result, plot, season, turns)
 
   total = ledger.total(ledger.daily(plot, season, turns))
-  var row: List<Text> = [plot.name] + total.amounts().map(amount => one_place(amount))
-  if season.has_record() { row.insert(2, signed_one_place(total.correction)) }
-  row
+  layout_of(season).ledger.map(column => match column {
+    :plot => plot.name
+    :start => one_place(total.start)
+    :correction => signed_one_place(total.correction)
+    :rain => one_place(total.rain)
+    :irrigation => one_place(total.irrigation)
+    :evaporation => one_place(total.evaporation)
+    :uptake => one_place(total.uptake)
+    :drainage => one_place(total.drainage)
+    :end => one_place(total.end)
+  })
 }
 
 fn ledgers(plots: [Plot], season: Season, calendar: [Turns]) -> Text {
@@ -257,12 +311,7 @@ fn ledgers(plots: [Plot], season: Season, calendar: [Turns]) -> Text {
       and every at, plot in plots { rows[at + 1] == ledger_row(plot, season, calendar[at]) }
   }
 
-  var header: List<Text> = [
-    "Plot", "Start", "+ Rain", "+ Turns", "- Evaporation", "- Uptake", "- Drainage", "= End",
-  ]
-  if season.has_record() { header.insert(2, "+ Correction") }
-
-  var rows: List<List<Text>> = [header]
+  var rows: List<List<Text>> = [layout_of(season).ledger.map(column => "{column.heading}")]
   for at, plot in plots { rows.push(ledger_row(plot, season, calendar[at])) }
   section("Water ledger, in mm", rows, 1)
 }
