@@ -19,15 +19,6 @@ pub type Ledger {
   claim @start + @correction + @rain + @irrigation == @evaporation + @uptake + @drainage + @end
   claim @uptake <= @demand
 
-// Returns the terms of the balance but the correction, in the order that reports show them.
-pub fn Ledger.amounts(self) -> List<Water> {
-  claim result.size == 7 and result[0] == @start and result[6] == @end
-  claim result[1] == @rain and result[2] == @irrigation
-  claim result[3] == @evaporation and result[4] == @uptake and result[5] == @drainage
-
-  [@start, @rain, @irrigation, @evaporation, @uptake, @drainage, @end]
-}
-
 // A litre on a square metre is a millimetre. The units here are litres and square metres.
 pub fn turn_depth(plot: Plot, water: Supply) -> Water {
   // Spread over the plot, the depth holds the turn's water, to within a micrometre.

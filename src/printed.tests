@@ -147,8 +147,7 @@ pub fn expect_summary_of_calendar(report: Str, plots: [Plot], season: Season) {
     == short_lines + ["", "Watering calendar"]
 }
 
-// The terms of the balance, in the order of the printed headers. This doesn't call `amounts`, which
-// is one of the things being checked.
+// The terms of the balance but the correction, in the order of the printed headers.
 fn terms_of(entry: Ledger) -> List<Int> {
   [
     entry.start,
