@@ -49,24 +49,30 @@ fn run(options: Options) {
 
   grove_text = read_input(options.grove)
   weather_text = read_input(options.weather)
-  olives = grove.parse(grove_text) catch e { fail invalid(options.grove, "{e}") }
-  year = Season.new(olives.crop, olives.water, weather.parse(weather_text)) catch e {
+  parsed_grove = grove.parse(grove_text) catch e { fail invalid(options.grove, "{e}") }
+  whole_season = Season.new(
+    parsed_grove.crop,
+    parsed_grove.water,
+    weather.parse(weather_text),
+  ) catch e {
     fail invalid(options.weather, "{e}")
   }
 
-  (recorded, rest) = if options.so_far is some(file) {
+  (plots, season) = if options.so_far is some(file) {
     record_text = read_input(file)
-    record.parse(record_text).applied_to(olives.plots, year) catch e { fail invalid(file, "{e}") }
+    record.parse(record_text).applied_to(parsed_grove.plots, whole_season) catch e {
+      fail invalid(file, "{e}")
+    }
   } else {
-    (olives.plots, year)
+    (parsed_grove.plots, whole_season)
   }
 
-  calendar = schedule.plan(recorded, rest)
+  calendar = schedule.plan(plots, season)
   io.with_stdout(add => {
     if options.daily {
-      diary.write(recorded, rest, calendar, add)
+      diary.write(plots, season, calendar, add)
     } else {
-      add(report.text(recorded, rest, calendar))
+      add(report.text(plots, season, calendar))
     }
   }) catch e {
     fail Failure { exit_code: 3, message: "the output is incomplete: {e}" }
