@@ -37,9 +37,6 @@ None.
   between single turns, batches or one of each.
 - A turn is never moved once it is planned. One that goes back to the ration no longer counts toward
   its plot's minimum.
-- A plot may take several turns on one day.
-- A turn is one fixed volume, so it wets a small plot more deeply than a large one.
-- Thirst outside the three stages costs no oil, but a turn may go there to fill the soil for later.
 
 ### The soil
 - Soil that starts above field capacity drains on the first day.
@@ -51,7 +48,6 @@ None.
   just what the layer holds when full, which can be 0.002 mm less than was read.
 
 ### The files
-- The stages must come in order and can't overlap.
 - An unknown field in the grove and a repeated water day are refused. Extra columns in the weather
   are ignored, even if they share a name, but a needed column that comes twice is refused.
 - Two names are the same if they differ only in case, in invisible characters, in spaces at the

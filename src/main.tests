@@ -234,6 +234,19 @@ test "an Arabic name has direction marks in the tables, and none in the summary"
   })
 }
 
+const readme: Str = embed "../README.md"
+
+test "README.md shows what its example prints" with scenarios {
+  with_tool(() => {
+    write_file("grove.json", example_grove)
+    write_file("weather.csv", example_weather)
+    output = run_command("grove.json weather.csv").stdout
+    indented =
+      output.lines().map(line => if line.is_empty() { "\n" } else { "    {line}\n" }).join("")
+    expect readme.contains("It prints this report:\n\n{indented}\n")
+  })
+}
+
 test "README.md's example of a record runs" with scenarios {
   with_tool(() => {
     write_file("grove.json", example_grove)
