@@ -42,6 +42,12 @@ pub fn Offers.new(plots: [Plot], season: Season, calendar: [Turns]) -> Offers {
 
 // Begins again for the plot at this position, whose turns have changed.
 pub fn Offers.reset(edit self, at: Size, plot: Plot, season: Season, turns: [Size]) {
+  claim @starts.size == old @starts.size and every day, entry in @starts {
+    if entry is some(start) {
+      (old @starts)[day] is some(before) and start.is_reset_from(before, at)
+    }
+  }
+
   @limits[at] = limits_of(plot, season, turns)
   for edit entry in @starts {
     if edit entry is some(start) { start.searches[at] = Search {} }
@@ -149,7 +155,7 @@ fn Start.weigh_unknown(
   }
 }
 
-// A tie goes to the earlier contender, and then the earlier start.
+// A tie goes to the earlier contender, and then the earlier start. Only the claims need `calendar`.
 fn Offers.best_known(
   self,
   contenders: [Contender],

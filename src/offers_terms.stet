@@ -12,6 +12,15 @@ spec fn Start.is_true_of(self, plots: [Plot], season: Season, calendar: [Turns])
     }
 }
 
+// Whether this plot has no finding, and all else is as it was.
+spec fn Start.is_reset_from(self, before: Start, plot: Size) -> Bool {
+  @largest == before.largest
+    and @searches.size == before.searches.size
+    and every at, search in @searches {
+      if at == plot { search.finding is none } else { search == before.searches[at] }
+    }
+}
+
 // Whether every batch that is kept saves what it says, on top of this calendar.
 pub spec fn Offers.is_true_of(self, plots: [Plot], season: Season, calendar: [Turns]) -> Bool {
   calendar.size == plots.size and @starts.size == season.days.size and every entry in @starts {
